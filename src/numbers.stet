@@ -1,0 +1,143 @@
+// Exact decimal numbers, and the rule for how far one may drift. Floats would misjudge a reading on
+// the edge of its tolerance, since 1.1 - 1.0 is more than 0.1 in binary.
+import big
+
+// Comparing two numbers takes as many digits as their exponents are apart, so a reply of a few
+// bytes mustn't be able to make that distance endless.
+const max_exponent = 9_999
+
+type Exponent = Int where -max_exponent <= it <= max_exponent
+
+// The number digits × 10^exponent.
+pub type Number { digits: big.Integer, exponent: Exponent }
+
+pub type Tolerance =
+  | absolute(Number)
+  | percent(Number)  // of the recorded value
+
+// Reads a number such as 5, -0.25, .5 or +1.25E-09.
+pub fn Number.parse(text: Str) -> Number? {
+  lowered = text.lower_ascii()
+  (mantissa, written_exponent) = lowered.cut('e')
+  (whole, after_point) = mantissa.cut('.')
+  fraction = after_point else ""
+  if not fraction.bytes.all(byte => byte.is_digit()) { return none }
+
+  power = try (written_exponent else "0").to_int()
+  exponent = try Exponent.of(try power.checked_sub(fraction.size))
+  Number { digits: try big.Integer.parse_decimal("{whole}{fraction}"), exponent }
+}
+
+pub fn Number.is_negative(self) -> Bool { @digits.negative }
+
+pub fn Tolerance.zero() -> Tolerance {
+  :absolute(Number { digits: big.Integer.from_int(0), exponent: 0 })
+}
+
+// Claims count in units of 10^-places. That's so fine that every number, and every percentage of
+// one, is a whole count.
+const places = 2 * max_exponent + 2
+
+spec fn units(digits: Int, exponent: Int) -> Int { digits * big.power(10, exponent + places) }
+spec fn Number.exact(self) -> Int { units(@digits.value(), @exponent) }
+
+spec fn magnitude(n: Int) -> Int {
+  if n < 0 { -n } else { n }
+}
+
+pub spec fn Tolerance.covers(self, recorded: Number, seen: Number) -> Bool {
+  difference = magnitude(seen.exact() - recorded.exact())
+  match self {
+    :absolute(amount) => difference <= amount.exact()
+    :percent(share) => difference * units(100, 0) <= magnitude(recorded.exact()) * share.exact()
+  }
+}
+
+pub fn Tolerance.allows(self, recorded: Number, seen: Number) -> Bool {
+  claim result == @covers(recorded, seen)
+
+  match self {
+    :absolute(amount) => differ_by_at_most(recorded, seen, amount.digits, amount.exponent)
+    :percent(share) => {
+      limit = recorded.digits.abs().mul(share.digits)
+      exponent = recorded.exponent + share.exponent - 2
+      proof percentage_in_units(
+        recorded.digits.value(),
+        recorded.exponent,
+        share.digits.value(),
+        share.exponent,
+      )
+      proof scaling_keeps_order(
+        magnitude(seen.exact() - recorded.exact()),
+        units(limit.value(), exponent),
+        units(100, 0),
+      )
+      differ_by_at_most(recorded, seen, limit, exponent)
+    }
+  }
+}
+
+// Returns whether a and b are no more than limit × 10^exponent apart.
+fn differ_by_at_most(a: Number, b: Number, limit: big.Integer, exponent: Int) -> Bool {
+  require -places <= exponent <= places
+  claim result == (magnitude(b.exact() - a.exact()) <= units(limit.value(), exponent))
+
+  common = min(exponent, min(a.exponent, b.exponent))
+  difference = rescaled(b.digits, b.exponent, common).sub(rescaled(a.digits, a.exponent, common))
+  allowed = rescaled(limit, exponent, common)
+  prove b.exact() - a.exact() == units(difference.value(), common)
+  proof scaling_keeps_order(
+    magnitude(difference.value()),
+    allowed.value(),
+    big.power(10, common + places),
+  )
+  difference.abs().compare(allowed) <= 0
+}
+
+// Returns the digits that give the same number with a lower exponent.
+fn rescaled(digits: big.Integer, from: Int, to: Int) -> big.Integer {
+  require -places <= to <= from <= places
+  claim units(result.value(), to) == units(digits.value(), from)
+
+  proof powers_multiply(from - to, to + places)
+  digits.mul(big.Integer.from_int(10).pow(from - to))
+}
+
+proof fn powers_multiply(m: Int, n: Int) {
+  require m >= 0, n >= 0
+  claim big.power(10, m) * big.power(10, n) == big.power(10, m + n)
+
+  if m > 0 { powers_multiply(m - 1, n) }
+}
+
+proof fn scaling_keeps_order(a: Int, b: Int, factor: Int) {
+  require factor > 0
+  claim (a <= b) == (a * factor <= b * factor)
+}
+
+proof fn percentage_in_units(
+  whole: Int,
+  whole_exponent: Exponent,
+  share: Int,
+  share_exponent: Exponent,
+) {
+  claim units(magnitude(whole) * share, whole_exponent + share_exponent - 2) * units(100, 0)
+    == magnitude(units(whole, whole_exponent)) * units(share, share_exponent)
+
+  whole_scale = big.power(10, whole_exponent + places)
+  share_scale = big.power(10, share_exponent + places)
+  product_scale = big.power(10, whole_exponent + share_exponent - 2 + places)
+  prove product_scale * units(100, 0) == whole_scale * share_scale by {
+    powers_multiply(whole_exponent + places, share_exponent + places)
+    powers_multiply(whole_exponent + share_exponent - 2 + places, places + 2)
+    powers_multiply(2, places)
+  }
+
+  prove magnitude(whole * whole_scale) == magnitude(whole) * whole_scale
+  regroup(magnitude(whole), share, product_scale, units(100, 0), whole_scale, share_scale)
+}
+
+proof fn regroup(x: Int, y: Int, a: Int, b: Int, c: Int, d: Int) {
+  require a * b == c * d
+  claim x * y * a * b == (x * c) * (y * d)
+}

@@ -1,0 +1,79 @@
+fn number(text: Str) -> Number { Number.parse(text) else panic("the test's number is valid") }
+
+fn is_within(amount: Str, recorded: Str, seen: Str) -> Bool {
+  Tolerance.absolute(number(amount)).allows(number(recorded), number(seen))
+}
+
+fn is_within_percent(share: Str, recorded: Str, seen: Str) -> Bool {
+  Tolerance.percent(number(share)).allows(number(recorded), number(seen))
+}
+
+test "every spelling of a number has the same value" {
+  spelling = each("0.5", ".5", "+0.50", "00.5", "5e-1", "+5.000E-01", "0.05e+1", "5.e-1")
+  expect Tolerance.zero().allows(number("0.5"), number(spelling))
+  expect Tolerance.zero().allows(number("0"), number("-0.0"))
+  expect not Tolerance.zero().allows(number(".5"), number("-.5"))
+}
+
+test "other text isn't a number" {
+  text = each(
+    "",
+    ".",
+    "-",
+    "+.",
+    "e5",
+    "1e",
+    "1e+",
+    "1e1.5",
+    "1e2e3",
+    "1.2.3",
+    ".-5",
+    "--1",
+    "1_000",
+    " 1",
+    "0x10",
+    "nan",
+    "inf",
+    "5V",
+    "1e10000",
+    "0.1e-9999",
+    "0.1e-9223372036854775808",
+  )
+  expect Number.parse(text) is none
+}
+
+test is_within {
+  "0.1", "1.0", "1.1"                         => true
+  "0.1", "1.0", "0.9"                         => true
+  "0.1", "1.0", "1.1000000000000000000000001" => false
+  "0.1", "1.0", "0.8999999999999999999999999" => false
+  "1e-12", "-5e-13", "5e-13"                  => true
+  "1", "9.9e37", "9.91e37"                    => false
+  "1e9999", "1e9999", "1e-9999"               => true
+  "1e9999", "1e9999", "-1e-9999"              => false
+}
+
+test is_within_percent {
+  "10", "100", "110"             => true
+  "10", "100", "90"              => true
+  "10", "90", "100"              => false
+  "10", "-100", "-110"           => true
+  "10", "-100", "-110.001"       => false
+  "10", "0", "0"                 => true
+  "1000", "0", "1e-9999"         => false
+  "1e-9999", "1e-9999", "1e9999" => false
+}
+
+fn hundredths(count: Int) -> Text {
+  sign = if count < 0 { "-" } else { "" }
+  "{sign}{count.abs() / 100}.{(count.abs() % 100).zero_pad(2)}"
+}
+
+test "agrees with arithmetic in whole hundredths" (start: i16, drift: i8, limit: u8) {
+  recorded = hundredths(start)
+  seen = "{Int(start) + drift}E-2"
+  distance = Int(drift).abs()
+  expect is_within(hundredths(limit), recorded, seen) == (distance <= limit)
+  expect is_within_percent("{limit}", recorded, seen)
+    == (distance * 100 <= Int(start).abs() * limit)
+}
