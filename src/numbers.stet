@@ -30,16 +30,12 @@ pub fn Number.parse(text: Str) -> Number? {
 
 pub fn Number.is_negative(self) -> Bool { @digits.negative }
 
-pub fn Tolerance.zero() -> Tolerance {
-  :absolute(Number { digits: big.Integer.from_int(0), exponent: 0 })
-}
-
 // Claims count in units of 10^-places. That's so fine that every number, and every percentage of
 // one, is a whole count.
 const places = 2 * max_exponent + 2
 
 spec fn units(digits: Int, exponent: Int) -> Int { digits * big.power(10, exponent + places) }
-spec fn Number.exact(self) -> Int { units(@digits.value(), @exponent) }
+pub spec fn Number.exact(self) -> Int { units(@digits.value(), @exponent) }
 
 spec fn magnitude(n: Int) -> Int {
   if n < 0 { -n } else { n }
@@ -51,6 +47,12 @@ pub spec fn Tolerance.covers(self, recorded: Number, seen: Number) -> Bool {
     :absolute(amount) => difference <= amount.exact()
     :percent(share) => difference * units(100, 0) <= magnitude(recorded.exact()) * share.exact()
   }
+}
+
+pub fn Number.equals(self, other: Number) -> Bool {
+  claim result == (other.exact() == @exact())
+
+  differ_by_at_most(self, other, big.Integer.from_int(0), 0)
 }
 
 pub fn Tolerance.allows(self, recorded: Number, seen: Number) -> Bool {

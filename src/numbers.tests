@@ -10,9 +10,9 @@ fn is_within_percent(share: Str, recorded: Str, seen: Str) -> Bool {
 
 test "every spelling of a number has the same value" {
   spelling = each("0.5", ".5", "+0.50", "00.5", "5e-1", "+5.000E-01", "0.05e+1", "5.e-1")
-  expect Tolerance.zero().allows(number("0.5"), number(spelling))
-  expect Tolerance.zero().allows(number("0"), number("-0.0"))
-  expect not Tolerance.zero().allows(number(".5"), number("-.5"))
+  expect number("0.5").equals(number(spelling))
+  expect number("0").equals(number("-0.0"))
+  expect not number(".5").equals(number("-.5"))
 }
 
 test "other text isn't a number" {

@@ -1,0 +1,42 @@
+// What the input files have in common: lines, comments and the way that a mistake is reported.
+
+// Any line may hold a passphrase, even a mistyped one that nothing recognizes. So the problem is a
+// Literal, which can't quote the line.
+pub data BadLine { number: Int, problem: Literal }
+
+pub data Line { number: Int, text: Str }
+
+// Returns the lines that aren't blank or comments, without their indentation.
+pub fn significant(file: [u8]) -> List<Line> {
+  text = file.utf8()
+    else fail BadLine { number: first_damaged_line(file), problem: "the text isn't UTF-8" }
+
+  var lines = List<Line>()
+  for index, line in text.lines() {
+    content = line.trim_start()
+    if content.is_empty() or content.starts_with("#") { continue }
+    if content.has('\r') {
+      fail BadLine { number: index + 1, problem: "a line has to end with LF or CR LF, and not CR" }
+    }
+
+    lines.push(Line { number: index + 1, text: content })
+  }
+
+  lines
+}
+
+fn first_damaged_line(file: [u8]) -> Int {
+  index = file.split('\n').list().find_where(line => line.utf8() is none)
+    else panic("a file that isn't UTF-8 has a line that isn't")
+  index + 1
+}
+
+test "blank lines and comments are skipped, but counted" {
+  expect significant("\u{feff}# one\r\n\r\n  three # still three \r\n  # four\nfive")
+    == [Line { number: 3, text: "three # still three " }, Line { number: 5, text: "five" }]
+}
+
+test "damaged text is refused by its line" {
+  expect significant(['a', '\n', 0xff]) fails BadLine { number: 2, .. }
+  expect significant("a\nb\rc\n") fails BadLine { number: 2, .. }
+}

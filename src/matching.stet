@@ -1,0 +1,64 @@
+// Decides which fields of a reply don't match the recording.
+import ./numbers { Number }
+import ./replies { Meaning, Reply }
+import ./tolerances { Entry, Tolerances }
+
+spec fn is_close_enough(recorded: Number, seen: Number, entry: read Entry?) -> Bool {
+  if entry is some(given) {
+    given.tolerance.covers(recorded, seen)
+  } else {
+    seen.exact() == recorded.exact()
+  }
+}
+
+spec fn agrees(recorded: Meaning, seen: Meaning, entry: read Entry?) -> Bool {
+  match recorded {
+    :number(wanted) => seen is :number(got) and is_close_enough(wanted, got, entry)
+    :text(wanted) => seen is :text(got) and got == wanted
+  }
+}
+
+pub spec fn field_agrees(name: Str, recorded: Reply, seen: Reply, entry: read Entry?) -> Bool {
+  match (recorded.fields.get(name), seen.fields.get(name)) {
+    (some(wanted), some(got)) => agrees(wanted.meaning, got.meaning, entry)
+    (none, none) => true
+    else => false
+  }
+}
+
+fn matches(recorded: Meaning, seen: Meaning, entry: read Entry?) -> Bool {
+  claim result == agrees(recorded, seen, entry)
+
+  if recorded is :number(wanted) and seen is :number(got) {
+    return if entry is some(given) {
+      given.tolerance.allows(wanted, got)
+    } else {
+      wanted.equals(got)
+    }
+  }
+
+  recorded == seen
+}
+
+fn field_matches(name: Str, recorded: Reply, seen: Reply, entry: read Entry?) -> Bool {
+  claim result == field_agrees(name, recorded, seen, entry)
+
+  wanted = recorded.fields.get(name) else return not seen.fields.has(name)
+  got = seen.fields.get(name) else return false
+  matches(wanted.meaning, got.meaning, entry)
+}
+
+// Returns the recorded fields that are wrong or missing, and then the ones that weren't recorded.
+pub fn mismatched_fields(
+  instrument: Str,
+  recorded: Reply,
+  seen: Reply,
+  tolerances: Tolerances,
+) -> List<Text> {
+  claim every name: Text {
+    result.has(name) == not field_agrees(name, recorded, seen, tolerances.find(instrument, name))
+  }
+
+  names = recorded.fields.keys() + seen.fields.keys().filter(name => not recorded.fields.has(name))
+  names.filter(name => not field_matches(name, recorded, seen, tolerances.find(instrument, name)))
+}

@@ -1,0 +1,67 @@
+// The tolerance file, whose lines are like `psu volts 0.01` or `dmm ohms 0.5%`.
+import ./lines { BadLine }
+import ./numbers { Number, Tolerance }
+import ./replies
+
+pub data Entry { written: Text, tolerance: Tolerance }
+pub type Tolerances { by_instrument: Map<Text, Map<Text, Entry>> }
+
+pub fn Tolerances.parse(file: [u8]) -> Tolerances {
+  var by_instrument = Map<Text, Map<Text, Entry>>()
+  for line in lines.significant(file) {
+    number = line.number
+    [instrument, field, written] = line.text.words().list()
+      else fail BadLine { number, problem: "expected an instrument, a field and a tolerance" }
+
+    if not replies.is_name(instrument) or not replies.is_name(field) {
+      fail BadLine { number, problem: "a name may only have letters, digits and _ - ." }
+    }
+
+    tolerance = parse_tolerance(written)
+      else fail BadLine { number, problem: "a tolerance is 0 or more, as in 0.01 or 0.5%" }
+
+    edit by_field = by_instrument.get_or_insert(instrument, Map())
+    if by_field.has(field) {
+      fail BadLine { number, problem: "this field already has a tolerance" }
+    }
+
+    by_field[field] = Entry { written, tolerance }
+  }
+
+  Tolerances { by_instrument }
+}
+
+fn parse_tolerance(written: Str) -> Tolerance? {
+  amount = try Number.parse(written.trim_suffix("%"))
+  if amount.is_negative() { return none }
+  if written.ends_with("%") { :percent(amount) } else { :absolute(amount) }
+}
+
+pub fn Tolerances.find(self, instrument: Str, field: Str) -> read Entry? {
+  claim result
+    == if @by_instrument.get(instrument) is some(by_field) { by_field.get(field) } else { none }
+
+  by_field = try @by_instrument.get(instrument)
+  by_field.get(field)
+}
+
+test "each instrument and field has its own tolerance" {
+  tolerances = Tolerances.parse("# bench 2\npsu volts 0.01\n\ndmm\tvolts   0.5%\n")
+  expect tolerances.find("psu", "volts")?.tolerance == :absolute(try Number.parse("0.01"))
+  expect tolerances.find("dmm", "volts")?.tolerance == :percent(try Number.parse("0.5"))
+  expect tolerances.find("psu", "amps") is none
+  expect tolerances.find("volts", "psu") is none
+}
+
+test "a wrong line is refused" {
+  line = each(
+    "psu amps",
+    "psu amps 1 2",
+    "psu amps -1",
+    "psu amps 1%%",
+    "psu amps %",
+    "psu * 1",
+    "psu volts 1%",
+  )
+  expect Tolerances.parse("psu volts 1\n{line}") fails BadLine { number: 2, .. }
+}
