@@ -1,0 +1,57 @@
+const unlock: Str = "> psu UNLOCK open sesame\n< psu status=ok\n"
+const refused_unlock: Str = "> psu UNLOCK open barley\n< psu status=denied\n"
+const command: Str = "> psu SET 5\n< psu\n"
+
+test "a session is read as steps" {
+  [first, second] = parse("# bench 2\n{unlock}\n>dmm\tREAD  DC \n# slow\n<  dmm volts=1\n")
+    else panic("there are two steps")
+  expect first.line == 2 and first.instrument == "psu" and first.reply.written == "status=ok"
+  expect first.request is :unlock(passphrase)
+    and passphrases.are_same(passphrase, passphrases.seal("open sesame"))
+  expect second.line == 5 and second.instrument == "dmm" and second.reply.written == "volts=1"
+  expect second.request is :command("READ  DC ")
+}
+
+test "a wrong request is refused" {
+  line = each(
+    "psu SET",
+    "< psu a=1",
+    ">",
+    "> psu",
+    "> p/u SET",
+    "> psu UNLOCK",
+    "> psu UNLOCK  ",
+    "> psu unlock x",
+    "> psu UNLOCK\tx",
+  )
+  expect parse("{command}{line}\n< psu\n") fails BadLine { number: 3, .. }
+}
+
+test "a wrong or missing reply is refused" {
+  line = each("> psu SET", "< dmm a=1", "< a=1", "< psu 5", "<")
+  expect parse("> psu SET\n{line}\n") fails BadLine { number: 2, .. }
+  expect parse("{command}> psu SET\n") fails BadLine { number: 3, .. }
+}
+
+test "commands may follow an accepted unlock, or go to an instrument that has none" {
+  session = each(
+    command,
+    "{unlock}{command}",
+    "{refused_unlock}{unlock}{command}",
+    "> dmm READ\n< dmm\n{unlock}",
+  )
+  expect check_unlocks_come_first(parse(session)) succeeds
+}
+
+test "a command for a locked instrument is refused" {
+  expect check_unlocks_come_first(parse("{command}{unlock}")) fails BadLine { number: 1, .. }
+  expect check_unlocks_come_first(parse("{refused_unlock}{command}")) fails BadLine {
+    number: 3,
+    ..,
+  }
+
+  expect check_unlocks_come_first(parse("{unlock}{refused_unlock}{command}")) fails BadLine {
+    number: 5,
+    ..,
+  }
+}
