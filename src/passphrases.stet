@@ -1,6 +1,7 @@
 // The only module that can see inside a passphrase.
+import ./bus { Bus }
 
-pub sealed Hidden
+pub sealed Hidden to Bus.unlock
 pub type Passphrase = Hidden<Text>
 
 pub fn seal(take text: Text) -> Passphrase { Hidden(text) }
