@@ -12,4 +12,5 @@ pub type Answer = reply(List<u8>) | lost(Loss)
 pub table Loss | message: Str {
   timed_out    | "no reply came in time"
   broken       | "the connection to the bus was lost"
+  no_such_fake | "there is no fake instrument with that name"
 }
