@@ -1,5 +1,6 @@
 // The only module that can see inside a passphrase.
 import ./bus { Bus }
+import ./replies
 
 pub sealed Hidden to Bus.unlock
 pub type Passphrase = Hidden<Text>
@@ -7,3 +8,44 @@ pub type Passphrase = Hidden<Text>
 pub fn seal(take text: Text) -> Passphrase { Hidden(text) }
 
 pub fn are_same(a: Passphrase, b: Passphrase) -> Bool { reveal a == reveal b }
+
+// This many bytes in a row count as part of a passphrase. With fewer, ordinary words would too.
+const fragment_size = 8
+
+// The ways that the passphrases may be spelled in a reply, all in lower case.
+type Spellings { whole: Set<Text> = Set(), fragments: Set<List<u8>> = Set() }
+
+// Recognizes passphrases in other text. The seal only protects the copy that we send, and an
+// instrument may send one back, as in an error message or a command history.
+pub type Detector { spellings: Hidden<Spellings> }
+
+pub fn Detector.new() -> Detector { Detector { spellings: Hidden(Spellings {}) } }
+
+pub fn Detector.add(edit self, passphrase: Passphrase) {
+  plain = (reveal passphrase).trim().lower_ascii()
+  edit spellings = reveal @spellings
+  for spelling in [plain, replies.escape(plain)] {
+    spellings.whole.add(spelling)
+    for end in fragment_size..=spelling.size {
+      spellings.fragments.add(spelling.bytes[end - fragment_size..end])
+    }
+  }
+}
+
+// Returns how many times a whole passphrase appears.
+pub fn Detector.count(self, text: Str) -> Int {
+  lowered = text.lower_ascii()
+  var total = 0
+  for spelling in reveal @spellings.whole { total += lowered.count(spelling) }
+  total
+}
+
+// Returns whether the text has a passphrase, or a part of one, as a truncated echo would.
+pub fn Detector.finds_trace(self, text: Str) -> Bool {
+  lowered = text.lower_ascii()
+  for end in fragment_size..=lowered.size {
+    if reveal @spellings.fragments.has(lowered.bytes[end - fragment_size..end]) { return true }
+  }
+
+  @count(text) > 0
+}
