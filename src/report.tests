@@ -1,0 +1,110 @@
+import ./passphrases
+import ./recording
+import ./replay { Transcript }
+import ./verdict { judge }
+
+// Returns the report on a session of one step, whose user also has this passphrase.
+fn report_on(request: Str, recorded: Str, seen: [u8], passphrase: Str = "open sesame") -> Text {
+  steps = recording.parse("> psu {request}\n< psu {recorded}\n")
+  tolerances = Tolerances.parse("psu volts 0.1\npsu amps 2%")
+  var detector = Detector.new()
+  detector.add(passphrases.seal(passphrase))
+  transcript = Transcript { replies: [seen], stop: none }
+  write(judge(steps, transcript, tolerances), steps, tolerances, detector)
+}
+
+fn mismatches(
+  request: Str,
+  recorded: Str,
+  seen: [u8],
+  passphrase: Str = "open sesame",
+) -> List<Text> {
+  report = report_on(request, recorded, seen, passphrase)
+  report.lines()
+    .filter_map(line => line.strip_prefix("step 1 (line 1), psu: ").map(rest => copy rest))
+}
+
+test "each mismatch has its step, instrument, field and values" {
+  expect report_on(
+    "READ",
+    "volts=5.00 amps=1 watts=5 mode=CV fan=on",
+    `volts=5.2 amps=2 watts=10.4 mode="C C" hot=1`,
+  ) == """
+    step 1 (line 1), psu: volts: expected 5.00 within 0.1, saw 5.2
+    step 1 (line 1), psu: amps: expected 1 within 2%, saw 2
+    step 1 (line 1), psu: watts: expected 5, saw 10.4
+    step 1 (line 1), psu: mode: expected CV, saw "C C"
+    step 1 (line 1), psu: fan: expected on, saw <no such field>
+    step 1 (line 1), psu: hot: expected <no such field>, saw 1
+    FAILED: 1 of 1 step answered, 6 mismatches
+
+    """
+}
+
+test "a malformed reply is shown, and no reply can control the terminal" {
+  expect mismatches("READ", "a=1", ['?', 0xff])
+    == ["malformed reply: expected [a=1], saw [?\u{fffd}]"]
+  expect mismatches("READ", "a=1", "a=\u{1b}[2J") == [`a: expected 1, saw \u{1b}[2J`]
+}
+
+test "the reply to an unlock shows only ok or denied" {
+  expect mismatches("UNLOCK open sesame", "status=ok got=ope", "status=denied got=6f70656e sesa=me")
+    == [
+      "status: expected ok, saw denied",
+      "got: expected <hidden>, saw <hidden>",
+      "<hidden>: expected <no such field>, saw <hidden>",
+    ]
+  expect mismatches("UNLOCK open sesame", "status=ok", "bad: ope")
+    == ["malformed reply: expected [<hidden>], saw [<hidden>]"]
+}
+
+test "a later echo is hidden, and the fields beside it are still shown" {
+  expect mismatches("LOG?", `last="UNLOCK open sesame" n=1`, `last="unlock OPEN SES..." n=2`)
+    == ["last: expected <hidden>, saw <hidden>", "n: expected 1, saw 2"]
+}
+
+test "a passphrase that reads as several fields is hidden" {
+  expect mismatches("LOG?", "last=none", "last=my key=42", passphrase: "my key=42")
+    == ["last: expected none, saw <hidden>", "<hidden>: expected <no such field>, saw <hidden>"]
+  expect mismatches("LOG?", "YWI==", "", passphrase: "YWI==")
+    == ["<hidden>: expected <hidden>, saw <no such field>"]
+}
+
+test "a name or a tolerance is hidden only if it has a whole passphrase" {
+  expect report_on("READ", "a=1", "a=2", passphrase: "psu")
+    .starts_with("step 1 (line 1), <hidden>: a:")
+  expect mismatches("READ", "amps=1", "amps=3", passphrase: "2%")
+    == ["amps: expected 1 within <hidden>, saw 3"]
+  expect mismatches("READ", "temperature=1", "temperature=2", passphrase: "temperature lab")
+    == ["temperature: expected 1, saw 2"]
+}
+
+table Piece | text: Str {
+  letter    | "Q"
+  digit     | "7"
+  space     | " "
+  equals    | "="
+  quote     | `"`
+  backslash | `\`
+  control   | "\u{1b}"
+}
+
+// Z is in every passphrase and nowhere else, so even a part of one would be noticed.
+test "no echo gets into the report, whatever the passphrase" (
+  start: List<Piece>,
+  end: List<Piece>,
+) {
+  passphrase = start.map(piece => piece.text).join("") + "Z" + end.map(piece => piece.text).join("")
+  for echo in [
+    passphrase,
+    "a={passphrase}",
+    "{passphrase}=1",
+    "a=\"{passphrase}\"",
+    "a=\"{replies.escape(passphrase)}\"",
+  ] {
+    expect not report_on("LOG?", "a=1", echo, passphrase).contains("Z")
+    if Reply.parse(echo) is not none {
+      expect not report_on("LOG?", echo, "a=1", passphrase).contains("Z")
+    }
+  }
+}
