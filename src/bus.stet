@@ -12,5 +12,7 @@ pub type Answer = reply(List<u8>) | lost(Loss)
 pub table Loss | message: Str {
   timed_out    | "no reply came in time"
   broken       | "the connection to the bus was lost"
+  out_of_turn  | "the bus sent a line that isn't the reply to this step"
+  too_long     | "the reply is too long"
   no_such_fake | "there is no fake instrument with that name"
 }

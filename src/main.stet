@@ -1,6 +1,9 @@
 // busreplay RECORDING TOLERANCES --fakes LOG
+// busreplay RECORDING TOLERANCES --bus HOST:PORT [--timeout 10s]
 import cli
+import error
 import io
+import settings
 import system
 import ./bus { Bus }
 import ./fakes { Fakes }
@@ -9,6 +12,7 @@ import ./passphrases { Detector }
 import ./recording { Step }
 import ./replay
 import ./report
+import ./tcp_bus { TcpBus }
 import ./tolerances { Tolerances }
 import ./verdict
 
@@ -16,11 +20,18 @@ import ./verdict
 data Options {
   recording: cli.File,
   tolerances: cli.File,
-  fakes: cli.File,  // use built-in fakes, which answer as this log does
-}
+  fakes: cli.File?,        // use built-in fakes, which answer as this log does
+  bus: settings.Peer?,     // use the controller or simulator at this address
+  timeout: Timeout = 10s,  // how long to wait for each reply from --bus
+} where (fakes is none) != (bus is none), "give either --fakes or --bus"
+
+type Timeout = Duration where it > 0s, "must be more than 0s"
 
 Options is cli.Cli {
-  recording as "RECORDING", tolerances as "TOLERANCES", fakes as "--fakes LOG"
+  recording as "RECORDING",
+  tolerances as "TOLERANCES",
+  fakes as "--fakes LOG",
+  bus as "--bus HOST:PORT"
 }
 
 // No failure holds any text from a file or the bus, so none can hold a passphrase.
@@ -28,6 +39,7 @@ type Failure =
   | unreadable(file: Literal, reason: system.FsError)
   | bad_line(file: Literal, BadLine)
   | no_steps
+  | unreachable(error.Error)
   | output_lost
 
 fn load<T: Owned>(role: Literal, file: cli.File, parse: fn([u8]) -> T fails BadLine) -> T {
@@ -54,9 +66,15 @@ fn run(options: Options) -> verdict.Outcome {
 
   var detector = Detector.new()
   note_passphrases(edit detector, steps)
-  log = load("the fakes' log", options.fakes, recording.parse)
-  note_passphrases(edit detector, log)
-  transcript = with Bus = Fakes.new(log) { replay.run(steps) }
+  transcript = if options.bus is some(address) {
+    connected = TcpBus.connect(address, options.timeout) catch e { fail Failure.unreachable(e) }
+    with Bus = take connected { replay.run(steps) }
+  } else {
+    file = options.fakes else panic("Options has either --fakes or --bus")
+    log = load("the fakes' log", file, recording.parse)
+    note_passphrases(edit detector, log)
+    with Bus = Fakes.new(log) { replay.run(steps) }
+  }
 
   judged = verdict.judge(steps, transcript, tolerances)
   io.write_stdout(report.write(judged, steps, tolerances, detector)) catch _ {
@@ -71,6 +89,7 @@ fn report_failure(failure: Failure) -> u8 {
     :unreadable(file, reason) => io.report(2, "busreplay: can't read {file}: {reason}")
     :bad_line(file, bad) => io.report(2, "busreplay: line {bad.number} of {file}: {bad.problem}")
     :no_steps => io.report(2, "busreplay: the recording has no steps")
+    :unreachable(e) => io.report(2, "busreplay: can't reach the bus: {e}")
     :output_lost => io.report(4, "busreplay: the report couldn't be written")
   }
 }

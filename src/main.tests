@@ -1,4 +1,6 @@
 // These tests run the real main on a simulated machine.
+import net
+import tasks
 import server/scenarios { CommandResult, run_command, start_command, write_file }
 
 const session: [u8] = embed "../demo/session.log"
@@ -92,5 +94,114 @@ test "a report that can't be written isn't a pass" with scenarios {
     process = start_command("session limits --fakes session")
     process.close_output()
     expect process.wait_for_exit(1m) == 4
+  })
+}
+
+test "exactly one kind of instrument has to be chosen" with scenarios {
+  with_demo(() => {
+    ran = run_command(each("session limits", "session limits --fakes new --bus localhost:1"))
+    expect ran.exit_code == 2 and ran.stderr.contains("give either --fakes or --bus")
+  })
+}
+
+// Plays a controller that expects exactly these requests. It takes a second to send each answer,
+// and fails the test if anything arrives in that time, or after the last one.
+fn play_controller(script: [(Str, Str)], hangs_up: Bool) {
+  listener = net.listen("127.0.0.1", 5025)
+  :ok(connection) = Net.accept(listener) else panic("the program connects")
+  for (request, answer) in script {
+    expect connection.next()?.utf8_lossy() == request
+    if answer.is_empty() { continue }
+
+    expect tasks.limit_waits(1s, () => connection.next()) fails error.Error {
+      cause: :timed_out,
+      ..,
+    }
+
+    connection.add(answer)
+  }
+
+  if not hangs_up { expect connection.next() is none }
+}
+
+fn replay_over_tcp(script: [(Str, Str)], hangs_up: Bool = false) -> CommandResult {
+  files: [(Str, [u8])] = [
+    (
+      "session",
+      "> psu UNLOCK open sesame\n< psu status=ok\n> psu SET 5\n< psu\n> dmm READ\n< dmm volts=5",
+    ),
+    ("limits", "dmm volts 1%"),
+  ]
+  var ran = CommandResult {}
+  scenarios.run(
+    main,
+    autostart: false,
+    files: files,
+    beside: () => play_controller(script, hangs_up),
+    () => {
+      ran = run_command("session limits --bus 127.0.0.1:5025 --timeout 5s")
+    },
+  )
+  ran
+}
+
+const unlock_request: Str = "1 psu UNLOCK open sesame\n"
+
+test "over TCP, each step waits for the reply to the one before" with scenarios {
+  expect replay_over_tcp([
+    (unlock_request, "1 psu status=ok\n"),
+    ("2 psu SET 5\n", "2 psu\r\n"),
+    ("3 dmm READ\n", "3 dmm volts=5.05\n"),
+  ]) == CommandResult { stdout: "PASSED: 3 of 3 steps answered, 0 mismatches\n" }
+}
+
+test "a controller that repeats a refused passphrase doesn't get it printed" with scenarios {
+  stdout = """
+    step 1 (line 1), psu: status: expected ok, saw <hidden>
+    step 2 (line 3), psu: not sent, because the instrument hasn't accepted its unlock
+    STOPPED: 1 of 3 steps answered, 1 mismatch
+
+    """
+  expect replay_over_tcp([(unlock_request, "1 psu status=\"bad key: open sesame\"\n")])
+    == CommandResult { exit_code: 3, stdout }
+}
+
+fn stopped_at_unlock(reason: Str) -> CommandResult {
+  stdout = "step 1 (line 1), psu: {reason}\nSTOPPED: 0 of 3 steps answered, 0 mismatches\n"
+  CommandResult { exit_code: 3, stdout }
+}
+
+test "a reply that's missing or unfinished stops the replay" with scenarios {
+  answer = each("", "1 psu status=ok")
+  hangs_up = each(false, true)
+  reason = if hangs_up { "the connection to the bus was lost" } else { "no reply came in time" }
+  expect replay_over_tcp([(unlock_request, answer)], hangs_up) == stopped_at_unlock(reason)
+}
+
+test "a line for another step or instrument isn't taken as the reply" with scenarios {
+  answer =
+    each("2 psu status=ok\n", "1 dmm status=ok\n", "1 psu2 status=ok\n", "open sesame?\n", "\n")
+  expect replay_over_tcp([(unlock_request, answer)])
+    == stopped_at_unlock("the bus sent a line that isn't the reply to this step")
+}
+
+test "a repeated reply doesn't release the next step" with scenarios {
+  script: [(Str, Str)] = [
+    (unlock_request, "1 psu status=ok\n1 psu status=ok\n"),
+    ("2 psu SET 5\n", ""),
+  ]
+  stdout = """
+    step 2 (line 3), psu: the bus sent a line that isn't the reply to this step
+    STOPPED: 1 of 3 steps answered, 0 mismatches
+
+    """
+  expect replay_over_tcp(script) == CommandResult { exit_code: 3, stdout }
+}
+
+test "a bus that isn't there is an error" with scenarios {
+  with_demo(() => {
+    ran = run_command("session limits --bus 127.0.0.1:5025")
+    expect ran.exit_code == 2 and ran.stdout == ""
+    expect ran.stderr.starts_with("busreplay: can't reach the bus: ")
   })
 }

@@ -1,4 +1,5 @@
 // The only module that can see inside a passphrase.
+import net
 import ./bus { Bus }
 import ./replies
 
@@ -8,6 +9,11 @@ pub type Passphrase = Hidden<Text>
 pub fn seal(take text: Text) -> Passphrase { Hidden(text) }
 
 pub fn are_same(a: Passphrase, b: Passphrase) -> Bool { reveal a == reveal b }
+
+// This is the only place where a passphrase leaves the program.
+pub fn send_unlock(connection: net.Conn, header: Str, passphrase: Passphrase) {
+  connection.add("{header} UNLOCK {reveal passphrase}\n")
+}
 
 // This many bytes in a row count as part of a passphrase. With fewer, ordinary words would too.
 const fragment_size = 8

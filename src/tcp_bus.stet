@@ -1,0 +1,63 @@
+// A bus that's reached over TCP. A request and its reply are each a line that starts with the
+// step's number and the instrument, so a late or repeated reply can't pass for the next step's.
+import error
+import net
+import settings
+import streams
+import tasks
+import ./bus { Answer, Bus, Loss }
+import ./passphrases { Passphrase }
+
+// Firmware that sends without ever ending its line would otherwise use up the memory.
+const max_reply_bytes = 256 * 1024 * 1024
+
+pub type TcpBus { connection: net.Conn, lines: streams.LineReader, timeout: Duration }
+
+pub fn TcpBus.connect(address: settings.Peer, timeout: Duration) -> TcpBus {
+  connection = net.connect_within(address.host, address.port, timeout)
+  TcpBus { connection, lines: streams.LineReader.new_fail_fast(max_reply_bytes), timeout }
+}
+
+pub TcpBus is Bus {
+  fn unlock(edit self, step: Int, instrument: Str, passphrase: Passphrase) -> Bus.unlock {
+    header = "{step} {instrument}"
+    :ok(@exchange(header, connection => passphrases.send_unlock(connection, header, passphrase)))
+  }
+
+  fn command(edit self, step: Int, instrument: Str, text: Str) -> Bus.command {
+    header = "{step} {instrument}"
+    :ok(@exchange(header, connection => connection.add("{header} {text}\n")))
+  }
+}
+
+fn TcpBus.exchange(edit self, header: Str, send: fn(net.Conn) fails error.Error) -> Answer {
+  timeout = @timeout
+  has_line = tasks.limit_waits(timeout, () => {
+    send(@connection)
+    @connection.next_line(edit @lines)
+  }) catch e {
+    return :lost(loss_from(e.cause))
+  }
+
+  if not has_line { return :lost(:broken) }
+  if fields_after(header, @lines.line()) is some(fields) {
+    :reply(fields)
+  } else {
+    :lost(:out_of_turn)
+  }
+}
+
+fn fields_after(header: Str, line: [u8]) -> [u8]? {
+  from line
+
+  rest = try line.strip_prefix(header)
+  if rest.is_empty() { rest } else { rest.strip_prefix(" ") }
+}
+
+fn loss_from(cause: error.Cause) -> Loss {
+  match cause {
+    :timed_out | :stopped => :timed_out
+    :long_line(_) => :too_long
+    else => :broken
+  }
+}
