@@ -35,7 +35,7 @@ pub fn write(verdict: Verdict, steps: [Step], tolerances: Tolerances, detector: 
     report.add("{place}: {describe_stop(stop)}\n")
   }
 
-  progress = "{verdict.answered} of {steps.size.with_noun("step", "steps")} answered"
+  progress = "{verdict.answered.with_commas()} of {steps.size.with_noun("step", "steps")} answered"
   report.add(
     "{heading(verdict.outcome())}: {progress}, {mismatches.with_noun("mismatch", "mismatches")}\n"
   )
