@@ -30,7 +30,8 @@ pub fn Detector.new() -> Detector { Detector { spellings: Hidden(Spellings {}) }
 pub fn Detector.add(edit self, passphrase: Passphrase) {
   plain = (reveal passphrase).trim().lower_ascii()
   edit spellings = reveal @spellings
-  for spelling in [plain, replies.escape(plain)] {
+  unquoted = plain.trim_chars(`"`)  // An instrument may take the quotes off `UNLOCK "sesame"`.
+  for spelling in [copy plain, copy unquoted, replies.escape(plain), replies.escape(unquoted)] {
     spellings.whole.add(spelling)
     for end in fragment_size..=spelling.size {
       spellings.fragments.add(spelling.bytes[end - fragment_size..end])

@@ -29,3 +29,7 @@ test "eight bytes of a passphrase are a trace of it, and seven aren't" {
   expect not detector.finds_trace(each("correct", "battery low", ""))
   expect detector.count("correct horse batter") == 0
 }
+
+test "a passphrase that was sent in quotes is found without them" {
+  expect detector_of([`"sesame"`]).finds_trace("sesame")
+}
