@@ -16,6 +16,9 @@ import ./tcp_bus { TcpBus }
 import ./tolerances { Tolerances }
 import ./verdict
 
+// Nothing can send a step without keeping the rules that `replay.run` proves.
+claim never uses Bus except [replay.run]
+
 // Replays a recorded session against fake instruments, and reports each reply that doesn't match.
 data Options {
   recording: cli.File,
