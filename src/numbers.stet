@@ -87,7 +87,6 @@ fn differ_by_at_most(a: Number, b: Number, limit: big.Integer, exponent: Int) ->
   common = min(exponent, min(a.exponent, b.exponent))
   difference = rescaled(b.digits, b.exponent, common).sub(rescaled(a.digits, a.exponent, common))
   allowed = rescaled(limit, exponent, common)
-  prove b.exact() - a.exact() == units(difference.value(), common)
   proof scaling_keeps_order(
     magnitude(difference.value()),
     allowed.value(),
@@ -134,12 +133,4 @@ proof fn percentage_in_units(
     powers_multiply(whole_exponent + share_exponent - 2 + places, places + 2)
     powers_multiply(2, places)
   }
-
-  prove magnitude(whole * whole_scale) == magnitude(whole) * whole_scale
-  regroup(magnitude(whole), share, product_scale, units(100, 0), whole_scale, share_scale)
-}
-
-proof fn regroup(x: Int, y: Int, a: Int, b: Int, c: Int, d: Int) {
-  require a * b == c * d
-  claim x * y * a * b == (x * c) * (y * d)
 }
