@@ -17,3 +17,28 @@
 4. A number matches exactly when its difference from the recorded one is within the tolerance that I
    gave for that instrument and field. Text matches only the same text.
 5. Every mismatch is reported, and a replay passes only if every step was answered and matched.
+
+## Other rules
+- An instrument needs a passphrase if the recording has an `UNLOCK` for it anywhere.
+- A recording is refused if it has no steps, or has a command for an instrument that, going by the
+  recorded replies, is still locked. That includes a harmless query before the unlock.
+- `unlock` in lower case, or with no passphrase, is refused and not sent as an ordinary command.
+- A refused unlock locks its instrument, even after an earlier one was accepted. The replay goes on,
+  so a recorded retry is sent, and stops at the first command for a locked instrument.
+- A step is never skipped or sent again. A timeout, a lost connection, a line for another step or
+  instrument, or a reply of over 256 MiB stops the replay.
+- A reply that has the right step and instrument but malformed fields counts as one mismatch, and
+  the replay goes on.
+- The order of fields doesn't matter. A number never matches text, and a tolerance has no effect on
+  text.
+- A percentage allows no drift from a recorded 0.
+- A field can have only one tolerance. One for a field that isn't in the recording is ignored, so
+  that recordings can share a file.
+- A number has at most 5,000 digits, and its last digit's place is from 1e-9999 to 1e9999. Anything
+  beyond that is compared as text.
+- Passphrases in the fakes' log are hidden too.
+- An instrument's name, a recorded field's name or a tolerance is hidden if it contains a whole
+  passphrase. If a passphrase runs across a reply's fields, all of that reply's values are hidden.
+- A built-in fake answers `status=denied` to an unknown passphrase, `error=locked` to a command
+  while it's locked, and `error=unknown_command` to one that isn't in its log. If there's no fake
+  for an instrument, the replay stops.
