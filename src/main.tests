@@ -178,6 +178,18 @@ test "a reply that's missing or unfinished stops the replay" with scenarios {
   expect replay_over_tcp([(unlock_request, answer)], hangs_up) == stopped_at_unlock(reason)
 }
 
+test "a last step that gets no reply isn't a pass" with scenarios {
+  hangs_up = each(false, true)
+  reason = if hangs_up { "the connection to the bus was lost" } else { "no reply came in time" }
+  script: [(Str, Str)] = [
+    (unlock_request, "1 psu status=ok\n"),
+    ("2 psu SET 5\n", "2 psu\n"),
+    ("3 dmm READ\n", ""),
+  ]
+  stdout = "step 3 (line 5), dmm: {reason}\nSTOPPED: 2 of 3 steps answered, 0 mismatches\n"
+  expect replay_over_tcp(script, hangs_up) == CommandResult { exit_code: 3, stdout }
+}
+
 test "a line for another step or instrument isn't taken as the reply" with scenarios {
   answer =
     each("2 psu status=ok\n", "1 dmm status=ok\n", "1 psu2 status=ok\n", "open sesame?\n", "\n")

@@ -25,6 +25,12 @@ spec fn is_unlocked(target: Str) -> Bool {
   last Bus.unlock(instrument: target) returned :ok(:reply(reply)) and replies.accepts_unlock(reply)
 }
 
+// Whether the bus gave this reply when it was sent this step.
+pub spec fn was_answered(number: Int, reply: [u8]) -> Bool {
+  (any Bus.unlock(step, _, _) returned :ok(:reply(came)) { step == number and came == reply })
+    or any Bus.command(step, _, _) returned :ok(:reply(came)) { step == number and came == reply }
+}
+
 pub fn run(steps: [Step]) -> Transcript {
   // **In order.** The nth thing that's sent is step n, and everything before it has had its reply.
   claim before Bus.unlock(number, instrument, passphrase) {
@@ -61,10 +67,27 @@ pub fn run(steps: [Step]) -> Transcript {
     if answer is :ok(:reply(reply)) { result.replies.get(number - 1) == some(reply) }
   }
 
+  // It has no reply that didn't come, so it's only complete if every step was answered.
+  claim every index, reply in result.replies { was_answered(index + 1, reply) }
+
+  // It only stops for the cause that it gives.
+  claim match result.stop {
+    none => all_were_answered() and sent_count() == steps.size
+    some(:lost(_)) => not all_were_answered() and sent_count() == result.replies.size + 1
+    some(:locked) => {
+      held = steps[result.replies.size]
+      all_were_answered()
+        and sent_count() == result.replies.size
+        and held.request is :command(_)
+        and needs_unlock(steps, held.instrument)
+        and not is_unlocked(held.instrument)
+    }
+  }
+
   var locked = recording.lockable_instruments(steps), received = List<List<u8>>()
   for index, step in steps {
     invariant every name: Text {
-      if needs_unlock(steps, name) and not locked.has(name) { is_unlocked(name) }
+      locked.has(name) == (needs_unlock(steps, name) and not is_unlocked(name))
     }
 
     if step.request is :command(_) and locked.has(step.instrument) {

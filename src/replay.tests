@@ -96,3 +96,22 @@ test "nothing is sent after an unlock that got no reply" {
   expect run(session([(:psu, :unlock), (:dmm, :command)])).stop is some(:lost(_))
   expect Bus.command never called
 }
+
+test "a step that got no reply is never counted as answered, even if it's the last" {
+  loss = each(Loss.all)
+  is_unlock = each(false, true)
+  if is_unlock {
+    Bus.unlock.answer_next(:ok(:lost(loss)))
+  } else {
+    Bus.command.answer_next(:ok(:lost(loss)))
+  }
+
+  (first, final): (Action, Action) = if is_unlock {
+    (:command, :unlock)
+  } else {
+    (:unlock, :command)
+  }
+
+  transcript = run(session([(:dmm, first), (:psu, final)]))
+  expect transcript.stop == :lost(loss) and transcript.replies.size == 1
+}
