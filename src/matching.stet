@@ -59,6 +59,28 @@ pub fn mismatched_fields(
     result.has(name) == not field_agrees(name, recorded, seen, tolerances.find(instrument, name))
   }
 
-  names = recorded.fields.keys() + seen.fields.keys().filter(name => not recorded.fields.has(name))
+  claim every name: Text { result.count_of(name) <= 1 }
+
+  names = field_names(recorded, seen)
   names.filter(name => not field_matches(name, recorded, seen, tolerances.find(instrument, name)))
+}
+
+fn field_names(recorded: Reply, seen: Reply) -> List<Text> {
+  claim every name: Text {
+    result.has(name) == (recorded.fields.has(name) or seen.fields.has(name))
+  }
+
+  claim every name: Text { result.count_of(name) <= 1 }
+
+  known = recorded.fields.keys()
+  added = seen.fields.keys().filter(name => not recorded.fields.has(name))
+  prove every name: Text { (known + added).count_of(name) <= 1 } by {
+    prove known.count_of(name) <= 1
+    prove seen.fields.keys().count_of(name) <= 1
+    prove added.count_of(name) <= seen.fields.keys().count_of(name)
+    prove if recorded.fields.has(name) { added.count_of(name) == 0 }
+    prove if not recorded.fields.has(name) { known.count_of(name) == 0 }
+  }
+
+  known + added
 }

@@ -24,10 +24,10 @@ fn difference(step: Step, reply: [u8], tolerances: Tolerances) -> Difference? {
     if names.is_empty() {
       result is none
     } else {
-      result is some(:fields(_, listed)) and listed == names
+      result is some(:fields(kept, listed)) and identical(kept, seen) and listed == names
     }
   } else {
-    result is some(:malformed(_))
+    result is some(:malformed(kept)) and kept == reply
   }
 
   seen = Reply.parse(reply) else return :malformed(reply)
@@ -46,6 +46,19 @@ pub fn judge(steps: [Step], transcript: Transcript, tolerances: Tolerances) -> V
       == (difference(steps[index], reply, tolerances) is not none)
   }
 
+  // A finding holds its own step's difference, with nothing left out.
+  claim every finding in result.findings {
+    finding.index < transcript.replies.size
+      and difference(steps[finding.index], transcript.replies[finding.index], tolerances)
+        is some(found)
+      and identical(finding.difference, found)
+  }
+
+  // Findings come in the order of their steps, and no step has two.
+  claim every at in 1..result.findings.size {
+    result.findings[at - 1].index < result.findings[at].index
+  }
+
   var findings = List<Finding>()
   for index, reply in transcript.replies {
     if difference(steps[index], reply, tolerances) is some(found) {
@@ -58,6 +71,7 @@ pub fn judge(steps: [Step], transcript: Transcript, tolerances: Tolerances) -> V
 
 pub fn Verdict.outcome(self) -> Outcome {
   claim (result is :matched) == (@stop is none and @findings.is_empty())
+  claim (result is :stopped) == (@stop is not none)
 
   if @stop is not none { :stopped } else if @findings.is_empty() { :matched } else { :mismatched }
 }

@@ -17,8 +17,9 @@ test "each step that differs is found, even after another" {
   verdict = judge_replies(["volts=6 mode=CC", good, "?"])
   expect verdict.outcome() == :mismatched
   expect verdict.findings.map(finding => finding.index) == [0, 2]
-  expect verdict.findings[0].difference is :fields(_, ["volts", "mode"])
-  expect verdict.findings[1].difference is :malformed(_)
+  expect verdict.findings[0].difference is :fields(seen, ["volts", "mode"])
+    and seen.written == "volts=6 mode=CC"
+  expect verdict.findings[1].difference is :malformed(['?'])
 }
 
 test "a replay that stopped never passes, and keeps what it had found" {
