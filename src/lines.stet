@@ -6,8 +6,24 @@ pub data BadLine { number: Int, problem: Literal }
 
 pub data Line { number: Int, text: Str }
 
+spec fn is_skipped(line: Str) -> Bool {
+  content = line.trim_start()
+  content.size == 0 or content[0] == '#'
+}
+
+spec fn are_significant(kept: [Line], all: [Str]) -> Bool {
+  indexes = range_list(0, all.size).filter(index => not is_skipped(all[index]))
+  kept.map(line => line.number - 1) == indexes and every line in kept {
+    1 <= line.number <= all.size and line.text == all[line.number - 1].trim_start()
+  }
+}
+
 // Returns the lines that aren't blank or comments, without their indentation.
 pub fn significant(file: [u8]) -> List<Line> {
+  claim if succeeds {
+    file.utf8() is some(text) and are_significant(result, text.lines())
+  }
+
   text = file.utf8()
     else fail BadLine { number: first_damaged_line(file), problem: "the text isn't UTF-8" }
 

@@ -6,7 +6,16 @@ import ./replies
 pub sealed Hidden to Bus.unlock
 pub type Passphrase = Hidden<Text>
 
-pub fn seal(take text: Text) -> Passphrase { Hidden(text) }
+// Only claims can call this, so it gives the program no way to read a passphrase.
+pub spec fn text_of(passphrase: Passphrase) -> Str { revealed(passphrase) }
+
+fn revealed(passphrase: Passphrase) -> Str { reveal passphrase }
+
+pub fn seal(take text: Text) -> Passphrase {
+  claim text_of(result) == text
+
+  Hidden(text)
+}
 
 pub fn are_same(a: Passphrase, b: Passphrase) -> Bool { reveal a == reveal b }
 

@@ -10,7 +10,47 @@ import ./replies { Reply }
 pub type Request = unlock(Passphrase) | command(Text)
 pub data Step { line: Int, instrument: Text, request: Request, reply: Reply }
 
+// A line is an arrow, an instrument and the rest, which is all that follows the blanks after that.
+spec fn after_arrow(line: [u8]) -> [u8] {
+  line[min(1, line.size)..].trim_start_chars(replies.blanks)
+}
+
+spec fn instrument_in(line: [u8]) -> [u8] {
+  body = after_arrow(line)
+  body[..body.find_in(replies.blanks) else body.size]
+}
+
+spec fn rest_of(line: [u8]) -> [u8] {
+  after_arrow(line)[instrument_in(line).size..].trim_start_chars(replies.blanks)
+}
+
+pub spec fn Request.written(self) -> [u8] {
+  match self {
+    :unlock(passphrase) => "UNLOCK ".bytes + passphrases.text_of(passphrase).bytes
+    :command(text) => text.bytes
+  }
+}
+
+spec fn Step.is_written_as(self, request: Line, reply: Line) -> Bool {
+  @line == request.number
+    and request.text.starts_with(">")
+    and reply.text.starts_with("<")
+    and @instrument.bytes == instrument_in(request.text)
+    and @instrument.bytes == instrument_in(reply.text)
+    and @request.written() == rest_of(request.text)
+    and @reply.written.bytes == rest_of(reply.text)
+}
+
 pub fn parse(file: [u8]) -> List<Step> {
+  // Each pair of lines is a step, in order, and byte for byte.
+  claim if succeeds {
+    lines.significant(file) returns written
+      and written.size == 2 * result.size
+      and every index, step in result {
+        step.is_written_as(written[2 * index], written[2 * index + 1])
+      }
+  }
+
   var steps = List<Step>()
   for pair in lines.significant(file).chunks(2) {
     number = pair[0].number
@@ -33,15 +73,31 @@ pub fn parse(file: [u8]) -> List<Step> {
 // Returns the instrument that follows the arrow, and the rest of the line.
 fn split(line: Line, arrow: Str) -> (Str, Str)? {
   from line
+  require arrow.size == 1
+  claim if result is some((instrument, rest)) {
+    line.text.starts_with(arrow)
+      and instrument.bytes == instrument_in(line.text)
+      and rest.bytes == rest_of(line.text)
+  }
 
   var scanner = scan.new(try line.text.strip_prefix(arrow))
   scanner.skip_while(replies.blanks)
+  prove scanner.rest.bytes == after_arrow(line.text)
   instrument = scanner.eat_until_one_of(replies.blanks)
+  prove instrument.bytes == instrument_in(line.text)
+  prove scanner.rest.bytes == after_arrow(line.text)[instrument.size..]
   scanner.skip_while(replies.blanks)
   if replies.is_name(instrument) { (instrument, scanner.rest) } else { none }
 }
 
 fn parse_request(sent: Str, number: Int) -> Request {
+  claim if succeeds { result.written() == sent.bytes }
+
+  // An unlock is never taken for a command, which would leave its passphrase unprotected.
+  claim if succeeds and result is :command(_) {
+    sent.word_list().first() is some(verb) and not verb.equals_no_case_ascii("UNLOCK")
+  }
+
   verb = sent.words().first() else fail BadLine { number, problem: "this step has no command" }
   if not verb.equals_no_case_ascii("UNLOCK") { return :command(sent) }
 
@@ -54,6 +110,12 @@ fn parse_request(sent: Str, number: Int) -> Request {
 }
 
 fn parse_reply(line: Line, asked: Str) -> Reply {
+  claim if succeeds {
+    line.text.starts_with("<")
+      and instrument_in(line.text) == asked.bytes
+      and result.written.bytes == rest_of(line.text)
+  }
+
   number = line.number
   (instrument, fields) = split(line, "<")
     else fail BadLine { number, problem: "expected <, an instrument and its reply" }

@@ -12,6 +12,21 @@ test "a session is read as steps" {
   expect second.request is :command("READ  DC ")
 }
 
+test "a passphrase keeps its spaces, quotes and capitals" {
+  passphrase = each("sesame ", " sesame", "sesame\t", "open  Sesame", `"sesame"`, "# sesame")
+  ending = each("\n", "\r\n")
+  [step] = parse("> psu UNLOCK {passphrase}{ending}< psu status=ok") else panic("there's one step")
+  expect step.request is :unlock(kept) and passphrases.are_same(kept, passphrases.seal(passphrase))
+}
+
+test "any passphrase or command that fits on a line is accepted" (text: Text) {
+  words = text.replace("\n", "").replace("\r", "") + "!"
+  [first, second] =
+    parse("> psu UNLOCK {words}\n< psu\n> psu SET {words}\n< psu") else panic("there are two steps")
+  expect first.request is :unlock(kept) and passphrases.are_same(kept, passphrases.seal(words))
+  expect second.request is :command(sent) and sent == "SET {words}"
+}
+
 test "a wrong request is refused" {
   line = each(
     "psu SET",

@@ -20,6 +20,8 @@ pub fn is_name(text: Str) -> Bool {
 
 // Returns none unless the bytes are a list of fields, each with a different name.
 pub fn Reply.parse(bytes: [u8]) -> Reply? {
+  claim if result is some(reply) { reply.written.bytes == bytes }
+
   written = try bytes.utf8()
   var scanner = scan.new(written), fields = Map<Text, Value>()
   scanner.skip_while(blanks)
