@@ -18,6 +18,7 @@ import ./verdict
 
 // Nothing can send a step without keeping the rules that `replay.run` proves.
 claim never uses Bus except [replay.run]
+claim never uses network except [TcpBus.connect, replay.run]
 
 // Replays a recorded session against fake instruments, and reports each reply that doesn't match.
 data Options {

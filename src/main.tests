@@ -124,14 +124,15 @@ fn play_controller(script: [(Str, Str)], hangs_up: Bool) {
   if not hangs_up { expect connection.next() is none }
 }
 
-fn replay_over_tcp(script: [(Str, Str)], hangs_up: Bool = false) -> CommandResult {
-  files: [(Str, [u8])] = [
-    (
-      "session",
-      "> psu UNLOCK open sesame\n< psu status=ok\n> psu SET 5\n< psu\n> dmm READ\n< dmm volts=5",
-    ),
-    ("limits", "dmm volts 1%"),
-  ]
+const three_steps: Str =
+  "> psu UNLOCK open sesame\n< psu status=ok\n> psu SET 5\n< psu\n> dmm READ\n< dmm volts=5"
+
+fn replay_over_tcp(
+  script: [(Str, Str)],
+  hangs_up: Bool = false,
+  recorded: Str = three_steps,
+) -> CommandResult {
+  files: [(Str, [u8])] = [("session", recorded), ("limits", "dmm volts 1%")]
   var ran = CommandResult {}
   scenarios.run(
     main,
@@ -153,6 +154,16 @@ test "over TCP, each step waits for the reply to the one before" with scenarios 
     ("2 psu SET 5\n", "2 psu\r\n"),
     ("3 dmm READ\n", "3 dmm volts=5.05\n"),
   ]) == CommandResult { stdout: "PASSED: 3 of 3 steps answered, 0 mismatches\n" }
+}
+
+test "over TCP, a passphrase and a command are sent with all their spaces" with scenarios {
+  script: [(Str, Str)] = [
+    ("1 psu UNLOCK  Open  sesame \n", "1 psu status=ok\n"),
+    ("2 psu SET\t5 \n", "2 psu\n"),
+  ]
+  recorded = "> psu UNLOCK  Open  sesame \r\n< psu status=ok\r\n> psu SET\t5 \r\n< psu\r\n"
+  expect replay_over_tcp(script, recorded: recorded)
+    == CommandResult { stdout: "PASSED: 2 of 2 steps answered, 0 mismatches\n" }
 }
 
 test "a controller that repeats a refused passphrase doesn't get it printed" with scenarios {

@@ -18,13 +18,41 @@ pub fn TcpBus.connect(address: settings.Peer, timeout: Duration) -> TcpBus {
   TcpBus { connection, lines: streams.LineReader.new_fail_fast(max_reply_bytes), timeout }
 }
 
+// Whether the request was written, and the one line that was read after it is this reply.
+spec fn came_in_reply(step: Int, instrument: Str, fields: [u8]) -> Bool {
+  header = "{step} {instrument}".bytes
+  net.Conn.add returned _
+    and net.Conn.next_line.calls.size == 1
+    and any net.Conn.next_line(_, lines, allows_unfinished) returned true {
+      not allows_unfinished
+        and (lines.line() == header + " ".bytes + fields
+          or (lines.line() == header and fields.size == 0))
+    }
+}
+
+// Each operation writes its step once, as one line, and only then reads the reply.
 pub TcpBus is Bus {
   fn unlock(edit self, step: Int, instrument: Str, passphrase: Passphrase) -> Bus.unlock {
+    claim before net.Conn.add(_, line) {
+      net.Conn.add never called
+        and line == "{step} {instrument} UNLOCK {passphrases.text_of(passphrase)}\n".bytes
+    }
+
+    claim before net.Conn.next_line(_, _, _) { net.Conn.add returned _ }
+    claim if result is :ok(:reply(fields)) { came_in_reply(step, instrument, fields) }
+
     header = "{step} {instrument}"
     :ok(@exchange(header, connection => passphrases.send_unlock(connection, header, passphrase)))
   }
 
   fn command(edit self, step: Int, instrument: Str, text: Str) -> Bus.command {
+    claim before net.Conn.add(_, line) {
+      net.Conn.add never called and line == "{step} {instrument} {text}\n".bytes
+    }
+
+    claim before net.Conn.next_line(_, _, _) { net.Conn.add returned _ }
+    claim if result is :ok(:reply(fields)) { came_in_reply(step, instrument, fields) }
+
     header = "{step} {instrument}"
     :ok(@exchange(header, connection => connection.add("{header} {text}\n")))
   }
