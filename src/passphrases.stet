@@ -34,9 +34,29 @@ type Spellings { whole: Set<Text> = Set(), fragments: Set<List<u8>> = Set() }
 // instrument may send one back, as in an error message or a command history.
 pub type Detector { spellings: Hidden<Spellings> }
 
+spec fn lowered_core(passphrase: Passphrase) -> [u8] { text_of(passphrase).trim().lower_ascii() }
+
+// Whether the text has the passphrase in it, whatever the case of its ASCII letters, and with or
+// without the spaces at its ends. A recording can't have a passphrase that's all spaces.
+pub spec fn appears_in(passphrase: Passphrase, text: Str) -> Bool {
+  core = lowered_core(passphrase)
+  core.size > 0 and text.lower_ascii().contains(core)
+}
+
+pub spec fn Detector.knows(self, passphrase: Passphrase) -> Bool {
+  any spelling in @revealed().whole { spelling.bytes == lowered_core(passphrase) }
+}
+
+fn Detector.revealed(self) -> read Spellings { reveal @spellings }
+
 pub fn Detector.new() -> Detector { Detector { spellings: Hidden(Spellings {}) } }
 
 pub fn Detector.add(edit self, passphrase: Passphrase) {
+  claim @knows(passphrase)
+  claim every other: Passphrase {
+    if (old self).knows(other) { @knows(other) }
+  }
+
   plain = (reveal passphrase).trim().lower_ascii()
   edit spellings = reveal @spellings
   unquoted = plain.trim_chars(`"`)  // An instrument may take the quotes off `UNLOCK "sesame"`.
@@ -50,14 +70,30 @@ pub fn Detector.add(edit self, passphrase: Passphrase) {
 
 // Returns how many times a whole passphrase appears.
 pub fn Detector.count(self, text: Str) -> Int {
+  claim every known: Passphrase {
+    if @knows(known) and appears_in(known, text) { result > 0 }
+  }
+
   lowered = text.lower_ascii()
   var total = 0
-  for spelling in reveal @spellings.whole { total += lowered.count(spelling) }
+  for spelling in reveal @spellings.whole {
+    invariant total >= 0
+    invariant every done in @revealed().whole {
+      if not _rest.has(done) and done.size > 0 and lowered.contains(done) { total > 0 }
+    }
+
+    total += lowered.count(spelling)
+  }
+
   total
 }
 
 // Returns whether the text has a passphrase, or a part of one, as a truncated echo would.
 pub fn Detector.finds_trace(self, text: Str) -> Bool {
+  claim every known: Passphrase {
+    if @knows(known) and appears_in(known, text) { result }
+  }
+
   lowered = text.lower_ascii()
   for end in fragment_size..=lowered.size {
     if reveal @spellings.fragments.has(lowered.bytes[end - fragment_size..end]) { return true }
