@@ -9,7 +9,7 @@ pub port Bus {
 // A reply is its fields as they arrived, which may be malformed.
 pub type Answer = reply(List<u8>) | lost(Loss)
 
-pub table Loss | message: Str {
+pub table Loss | message: Literal {
   timed_out    | "no reply came in time"
   broken       | "the connection to the bus was lost"
   out_of_turn  | "the bus sent a line that isn't the reply to this step"

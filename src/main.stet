@@ -81,10 +81,8 @@ fn run(options: Options) -> verdict.Outcome {
   }
 
   judged = verdict.judge(steps, transcript, tolerances)
-  io.write_stdout(report.write(judged, steps, tolerances, detector)) catch _ {
-    fail Failure.output_lost
-  }
-
+  page = report.write(judged, steps, tolerances, detector)
+  io.write_stdout(page.text) catch _ { fail Failure.output_lost }
   judged.outcome()
 }
 

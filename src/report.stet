@@ -1,6 +1,7 @@
 // Writes the report. All text from a file or the bus goes through `show_name` or `show_value`, and
 // a step's command is never shown, since it could be a misspelled unlock.
 import error
+import ./pages { Page }
 import ./passphrases { Detector }
 import ./recording { Step }
 import ./replay { Stop }
@@ -8,83 +9,112 @@ import ./replies { Reply, Value }
 import ./tolerances { Tolerances }
 import ./verdict { Outcome, Verdict }
 
-const hidden: Str = "<hidden>"
+const hidden: Literal = "<hidden>"
 
-table heading(outcome: Outcome) -> Str {
+table heading(outcome: Outcome) -> Literal {
   :matched    => "PASSED"
   :mismatched => "FAILED"
   :stopped    => "STOPPED"
 }
 
-pub fn write(verdict: Verdict, steps: [Step], tolerances: Tolerances, detector: Detector) -> Text {
-  var report = "", mismatches = 0
+pub fn write(verdict: Verdict, steps: [Step], tolerances: Tolerances, detector: Detector) -> Page {
+  var page = Page.new(), mismatches = 0
   for finding in verdict.findings {
-    step = steps[finding.index]
-    descriptions = match finding.difference {
-      :malformed(reply) => [describe_malformed(step, reply, detector)]
-      :fields(seen, names) => describe_fields(step, seen, names, tolerances, detector)
+    index = finding.index
+    match finding.difference {
+      :malformed(reply) => {
+        write_malformed(edit page, index, steps[index], reply, detector)
+        mismatches += 1
+      }
+      :fields(seen, names) => {
+        write_fields(edit page, index, steps[index], seen, names, tolerances, detector)
+        mismatches += names.size
+      }
     }
-
-    place = describe_step(finding.index, step, detector)
-    for description in descriptions { report.add("{place}: {description}\n") }
-    mismatches += descriptions.size
   }
 
   if verdict.stop is some(stop) {
-    place = describe_step(verdict.answered, steps[verdict.answered], detector)
-    report.add("{place}: {describe_stop(stop)}\n")
+    write_stop(edit page, verdict.answered, steps[verdict.answered], stop, detector)
   }
 
-  progress = "{verdict.answered.with_commas()} of {steps.size.with_noun("step", "steps")} answered"
-  report.add(
-    "{heading(verdict.outcome())}: {progress}, {mismatches.with_noun("mismatch", "mismatches")}\n"
-  )
-  report
+  write_summary(edit page, verdict.outcome(), verdict.answered, steps.size, mismatches)
+  page
 }
 
-fn describe_step(index: Size, step: Step, detector: Detector) -> Text {
-  "step {index + 1} (line {step.line}), {show_name(step.instrument, detector)}"
+fn write_summary(edit page: Page, outcome: Outcome, answered: Int, steps: Int, mismatches: Int) {
+  page.say(heading(outcome))
+  page.say(": ")
+  page.say_count(answered)
+  page.say(" of ")
+  page.say_count(steps)
+  page.say(if steps == 1 { " step answered, " } else { " steps answered, " })
+  page.say_count(mismatches)
+  page.say(if mismatches == 1 { " mismatch\n" } else { " mismatches\n" })
 }
 
-fn describe_stop(stop: Stop) -> Str {
+fn start_line(edit page: Page, index: Size, step: Step, detector: Detector) {
+  page.say("step ")
+  page.say_number(index + 1)
+  page.say(" (line ")
+  page.say_number(step.line)
+  page.say("), ")
+  show_name(edit page, step.instrument, detector)
+  page.say(": ")
+}
+
+fn write_stop(edit page: Page, index: Size, step: Step, stop: Stop, detector: Detector) {
+  start_line(edit page, index, step, detector)
   match stop {
-    :locked => "not sent, because the instrument hasn't accepted its unlock"
-    :lost(loss) => loss.message
+    :locked => page.say("not sent, because the instrument hasn't accepted its unlock")
+    :lost(loss) => page.say(loss.message)
   }
+
+  page.say("\n")
 }
 
-fn describe_malformed(step: Step, reply: [u8], detector: Detector) -> Text {
-  expected = show_value(step.reply.written, step, detector)
-  "malformed reply: expected [{expected}], saw [{show_value(reply.utf8_lossy(), step, detector)}]"
+fn write_malformed(edit page: Page, index: Size, step: Step, reply: [u8], detector: Detector) {
+  start_line(edit page, index, step, detector)
+  page.say("malformed reply: expected [")
+  show_value(edit page, step.reply.written, step, detector)
+  page.say("], saw [")
+  show_value(edit page, reply.utf8_lossy(), step, detector)
+  page.say("]\n")
 }
 
-fn describe_fields(
+fn write_fields(
+  edit page: Page,
+  index: Size,
   step: Step,
   seen: Reply,
   names: [Text],
   tolerances: Tolerances,
   detector: Detector,
-) -> List<Text> {
+) {
   is_recorded_unsafe = splits_passphrase(step.reply, detector)
   is_seen_unsafe = splits_passphrase(seen, detector)
-  names.map(name => {
+  for name in names {
     recorded = step.reply.fields.get(name)
+    start_line(edit page, index, step, detector)
 
     // A name that wasn't recorded is the instrument's own text, just as a value is.
-    label = if recorded is none {
-      if is_seen_unsafe { copy hidden } else { show_value(name, step, detector) }
+    if recorded is none {
+      if is_seen_unsafe { page.say(hidden) } else { show_value(edit page, name, step, detector) }
     } else {
-      if is_recorded_unsafe { copy hidden } else { show_name(name, detector) }
+      if is_recorded_unsafe { page.say(hidden) } else { show_name(edit page, name, detector) }
     }
 
-    var expected = show_field(recorded, is_recorded_unsafe, step, detector)
+    page.say(": expected ")
+    show_field(edit page, recorded, is_recorded_unsafe, step, detector)
     if recorded?.meaning is some(:number(_))
         and tolerances.find(step.instrument, name) is some(entry) {
-      expected.add(" within {show_name(entry.written, detector)}")
+      page.say(" within ")
+      show_name(edit page, entry.written, detector)
     }
 
-    "{label}: expected {expected}, saw {show_field(seen.fields.get(name), is_seen_unsafe, step, detector)}"
-  })
+    page.say(", saw ")
+    show_field(edit page, seen.fields.get(name), is_seen_unsafe, step, detector)
+    page.say("\n")
+  }
 }
 
 // An unquoted passphrase such as `my key=42` reads as parts of several fields, and none of them
@@ -95,21 +125,28 @@ fn splits_passphrase(reply: Reply, detector: Detector) -> Bool {
   detector.count(reply.written) > inside_values
 }
 
-fn show_field(value: read Value?, is_unsafe: Bool, step: Step, detector: Detector) -> Text {
-  present = value else return "<no such field>"
-  if is_unsafe { hidden } else { show_value(present.written, step, detector) }
+fn show_field(
+  edit page: Page,
+  value: read Value?,
+  is_unsafe: Bool,
+  step: Step,
+  detector: Detector,
+) {
+  present = value else return page.say("<no such field>")
+  if is_unsafe { page.say(hidden) } else { show_value(edit page, present.written, step, detector) }
 }
 
 // For the user's own words: an instrument, a recorded field's name or a tolerance. Sharing a few
 // letters with a passphrase doesn't hide one.
-fn show_name(name: Str, detector: Detector) -> Text {
-  if detector.count(name) > 0 { hidden } else { name }
+fn show_name(edit page: Page, name: Str, detector: Detector) {
+  if detector.count(name) > 0 { page.say(hidden) } else { page.quote(name) }
 }
 
-fn show_value(written: Str, step: Step, detector: Detector) -> Text {
+fn show_value(edit page: Page, written: Str, step: Step, detector: Detector) {
   // The reply to an unlock may have the passphrase in a form that can't be recognized, such as hex.
-  if step.request is :unlock(_) and written is not "ok" | "denied" { return hidden }
+  if step.request is :unlock(_) and written is not "ok" | "denied" { return page.say(hidden) }
 
   escaped = error.printable(written, Int.max_value())
-  if detector.finds_trace(written) or detector.finds_trace(escaped) { hidden } else { escaped }
+  is_unsafe = detector.finds_trace(written) or detector.finds_trace(escaped)
+  if is_unsafe { page.say(hidden) } else { page.quote(escaped) }
 }

@@ -10,7 +10,7 @@ fn report_on(request: Str, recorded: Str, seen: [u8], passphrase: Str = "open se
   var detector = Detector.new()
   detector.add(passphrases.seal(passphrase))
   transcript = Transcript { replies: [seen], stop: none }
-  write(judge(steps, transcript, tolerances), steps, tolerances, detector)
+  write(judge(steps, transcript, tolerances), steps, tolerances, detector).text
 }
 
 fn mismatches(
