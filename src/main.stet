@@ -8,7 +8,8 @@ import system
 import ./bus { Bus }
 import ./fakes { Fakes }
 import ./lines { BadLine }
-import ./passphrases { Detector }
+import ./pages { Page }
+import ./passphrases { Detector, Passphrase }
 import ./recording { Step }
 import ./replay
 import ./report
@@ -19,6 +20,24 @@ import ./verdict
 // Nothing can send a step without keeping the rules that `replay.run` proves.
 claim never uses Bus except [replay.run]
 claim never uses network except [TcpBus.connect, replay.run]
+
+// Nothing that the report quotes has a passphrase in it, from the recording or the fakes' log.
+claim before Page.quote(_, text) {
+  every recording.parse(_) returned steps {
+    every step in steps {
+      if step.request is :unlock(passphrase) { not passphrases.appears_in(passphrase, text) }
+    }
+  }
+}
+
+// The report is all that's printed, apart from the usage and a Failure.
+claim before io.write_stdout(printed) {
+  last report.write returned page and printed == page.text.bytes
+}
+
+claim before cli.report(_) { io.read never called }
+claim never uses Stdout except [io.write_stdout, cli.read, cli.report]
+claim never uses Log except [report_failure, cli.read, cli.report]
 
 // Replays a recorded session against fake instruments, and reports each reply that doesn't match.
 data Options {
@@ -58,6 +77,14 @@ fn parse_session(contents: [u8]) -> List<Step> {
 }
 
 fn note_passphrases(edit detector: Detector, steps: [Step]) {
+  claim every step in steps {
+    if step.request is :unlock(passphrase) { detector.knows(passphrase) }
+  }
+
+  claim every known: Passphrase {
+    if (old detector).knows(known) { detector.knows(known) }
+  }
+
   for step in steps {
     if step.request is :unlock(passphrase) { detector.add(passphrase) }
   }

@@ -58,6 +58,21 @@ test "a passphrase that only the fakes have is hidden too" with scenarios {
   })
 }
 
+test "a passphrase that only the recording has is hidden, even if it was never sent"
+    with scenarios {
+  stdout = """
+    step 1 (line 1), dmm: note: expected none, saw <hidden>
+    step 2 (line 3), psu: there is no fake instrument with that name
+    STOPPED: 1 of 2 steps answered, 1 mismatch
+
+    """
+  with_demo(() => {
+    write_file("session", "> dmm READ\n< dmm note=none\n> psu UNLOCK sesame\n< psu status=ok")
+    write_file("new", "> dmm READ\n< dmm note=sesame")
+    expect run_command("session limits --fakes new") == CommandResult { exit_code: 3, stdout }
+  })
+}
+
 test "wrong input is refused without being quoted" with scenarios {
   with_demo(() => {
     expect run_command("absent limits --fakes new")
@@ -175,6 +190,30 @@ test "a controller that repeats a refused passphrase doesn't get it printed" wit
     """
   expect replay_over_tcp([(unlock_request, "1 psu status=\"bad key: open sesame\"\n")])
     == CommandResult { exit_code: 3, stdout }
+}
+
+test "a controller that repeats a passphrase at a later step doesn't get it printed"
+    with scenarios {
+  recorded = """
+    > psu UNLOCK sesame
+    < psu status=ok
+    > dmm LOG?
+    < dmm last=none next=none
+    > scope UNLOCK barley
+    < scope status=ok
+    """
+  script: [(Str, Str)] = [
+    ("1 psu UNLOCK sesame\n", "1 psu status=ok\n"),
+    ("2 dmm LOG?\n", "2 dmm last=sesame next=barley\n"),
+    ("3 scope UNLOCK barley\n", "3 scope status=ok\n"),
+  ]
+  stdout = """
+    step 2 (line 3), dmm: last: expected none, saw <hidden>
+    step 2 (line 3), dmm: next: expected none, saw <hidden>
+    FAILED: 3 of 3 steps answered, 2 mismatches
+
+    """
+  expect replay_over_tcp(script, recorded: recorded) == CommandResult { exit_code: 1, stdout }
 }
 
 fn stopped_at_unlock(reason: Str) -> CommandResult {

@@ -2,7 +2,7 @@
 // a step's command is never shown, since it could be a misspelled unlock.
 import error
 import ./pages { Page }
-import ./passphrases { Detector }
+import ./passphrases { Detector, Passphrase }
 import ./recording { Step }
 import ./replay { Stop }
 import ./replies { Reply, Value }
@@ -17,7 +17,15 @@ table heading(outcome: Outcome) -> Literal {
   :stopped    => "STOPPED"
 }
 
+pub spec fn is_safe(text: Str, detector: Detector) -> Bool {
+  every known: Passphrase {
+    if detector.knows(known) { not passphrases.appears_in(known, text) }
+  }
+}
+
 pub fn write(verdict: Verdict, steps: [Step], tolerances: Tolerances, detector: Detector) -> Page {
+  claim before Page.quote(_, text) { is_safe(text, detector) }
+
   var page = Page.new(), mismatches = 0
   for finding in verdict.findings {
     index = finding.index
