@@ -90,7 +90,37 @@ fn note_passphrases(edit detector: Detector, steps: [Step]) {
   }
 }
 
+spec fn was_read(file: cli.File, contents: [u8]) -> Bool {
+  any io.read(path, _) returned bytes { path == file.path() and bytes == contents }
+}
+
 fn run(options: Options) -> verdict.Outcome {
+  // Each stage works on what the user gave, or on what the stage before it returned.
+  claim before replay.run(steps) {
+    replay.run never called and any recording.parse(contents) returned parsed {
+      was_read(options.recording, contents) and identical(parsed, steps)
+    }
+  }
+
+  claim before verdict.judge(steps, transcript, tolerances) {
+    (any replay.run(sent) returned received {
+      identical(sent, steps) and identical(received, transcript)
+    })
+      and any Tolerances.parse(contents) returned parsed {
+        was_read(options.tolerances, contents) and identical(parsed, tolerances)
+      }
+  }
+
+  claim before report.write(judged, steps, tolerances, _) {
+    any verdict.judge(judged_steps, _, limits) returned found {
+      identical(found, judged) and identical(judged_steps, steps) and identical(limits, tolerances)
+    }
+  }
+
+  claim if succeeds {
+    io.write_stdout returned _ and last verdict.judge returned judged and result == judged.outcome()
+  }
+
   steps = load("the recording", options.recording, parse_session)
   if steps.is_empty() { fail Failure.no_steps }
   tolerances = load("the tolerance file", options.tolerances, Tolerances.parse)
@@ -124,6 +154,14 @@ fn report_failure(failure: Failure) -> u8 {
 }
 
 fn main() -> u8 {
+  // Unless it only printed its usage, the exit code tells how the one replay went.
+  // mismatches.
+  claim cli.report called or (result == 0) == (run returned :matched)
+  claim cli.report called or (result == 1) == (run returned :mismatched)
+  claim cli.report called or (result == 3) == (run returned :stopped)
+  claim run.calls.size <= 1
+  claim never uses replay.run except [run]
+
   options = cli.read<Options>("busreplay") catch e { return cli.report(e) }
   outcome = run(options) catch failure { return report_failure(failure) }
   outcome.exit_code
