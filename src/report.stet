@@ -7,7 +7,7 @@ import ./recording { Step }
 import ./replay { Stop }
 import ./replies { Reply, Value }
 import ./tolerances { Tolerances }
-import ./verdict { Outcome, Verdict }
+import ./verdict { Finding, Outcome, Verdict }
 
 const hidden: Literal = "<hidden>"
 
@@ -23,8 +23,30 @@ pub spec fn is_safe(text: Str, detector: Detector) -> Bool {
   }
 }
 
+spec fn mismatch_count(findings: [Finding]) -> Int {
+  findings.sum(finding => if finding.difference is :fields(_, names) { names.size } else { 1 })
+}
+
 pub fn write(verdict: Verdict, steps: [Step], tolerances: Tolerances, detector: Detector) -> Page {
   claim before Page.quote(_, text) { is_safe(text, detector) }
+
+  // There's a line for each mismatch and for a stop, and they're counted in the last one.
+  claim every finding in verdict.findings {
+    match finding.difference {
+      :malformed(reply) => write_malformed(index: finding.index, reply: reply) called
+      :fields(seen, names) => write_fields(index: finding.index, seen: seen, names: names) called
+    }
+  }
+
+  claim start_line.calls.size == mismatch_count(verdict.findings) + Int(verdict.stop is not none)
+  claim if verdict.stop is some(stop) { write_stop(index: verdict.answered, stop: stop) called }
+  claim write_summary called
+  claim before write_summary(_, outcome, answered, total, mismatches) {
+    outcome == verdict.outcome()
+      and answered == verdict.answered
+      and total == steps.size
+      and mismatches == mismatch_count(verdict.findings)
+  }
 
   var page = Page.new(), mismatches = 0
   for finding in verdict.findings {
@@ -98,6 +120,8 @@ fn write_fields(
   tolerances: Tolerances,
   detector: Detector,
 ) {
+  claim start_line.calls.size == names.size
+
   is_recorded_unsafe = splits_passphrase(step.reply, detector)
   is_seen_unsafe = splits_passphrase(seen, detector)
   for name in names {

@@ -1,12 +1,43 @@
 // The tolerance file, whose lines are like `psu volts 0.01` or `dmm ohms 0.5%`.
-import ./lines { BadLine }
+import ./lines { BadLine, Line }
 import ./numbers { Number, Tolerance }
 import ./replies
 
 pub data Entry { written: Text, tolerance: Tolerance }
 pub type Tolerances { by_instrument: Map<Text, Map<Text, Entry>> }
 
+spec fn says(line: Line, instrument: Str, field: Str, entry: Entry) -> Bool {
+  line.text.word_list() is [first, second, third]
+    and first == instrument.bytes
+    and second == field.bytes
+    and third == entry.written.bytes
+}
+
+spec fn Entry.is_as_written(self) -> Bool {
+  match @tolerance {
+    :percent(share) => @written.strip_suffix("%") is some(digits) and Number.parse(digits) == share
+    :absolute(amount) => Number.parse(@written) == amount
+  }
+}
+
 pub fn Tolerances.parse(file: [u8]) -> Tolerances {
+  // Each line gives its own instrument and field a tolerance, and nothing else has one.
+  claim if succeeds {
+    lines.significant(file) returns given and every line in given {
+      any instrument, by_field in result.by_instrument {
+        any field, entry in by_field { says(line, instrument, field, entry) }
+      }
+    }
+  }
+
+  claim if succeeds {
+    lines.significant(file) returns given and every instrument, by_field in result.by_instrument {
+      every field, entry in by_field {
+        entry.is_as_written() and any line in given { says(line, instrument, field, entry) }
+      }
+    }
+  }
+
   var by_instrument = Map<Text, Map<Text, Entry>>()
   for line in lines.significant(file) {
     number = line.number
