@@ -15,8 +15,31 @@ pub type Tolerance =
   | absolute(Number)
   | percent(Number)  // of the recorded value
 
+// The digits and the exponent of a decimal, of any size: 1.25E3 has 125 and 1.
+spec fn decimal_in(text: [u8]) -> (Int, Int)? {
+  (mantissa, after_e) = text.lower_ascii().cut('e')
+  (whole, after_point) = mantissa.cut('.')
+  fraction = after_point else []
+  if fraction.has('+') or fraction.has('-') { return none }
+
+  power = if after_e is some(written) { try parsed_int(written) } else { 0 }
+  (try parsed_int(whole + fraction), power - fraction.size)
+}
+
 // Reads a number such as 5, -0.25, .5 or +1.25E-09.
 pub fn Number.parse(text: Str) -> Number? {
+  claim if result is some(number) {
+    decimal_in(text) is some((digits, exponent))
+      and number.digits.value() == digits
+      and number.exponent == exponent
+  }
+
+  claim if text.size <= 5_000
+      and decimal_in(text) is some((_, exponent))
+      and -9_999 <= exponent <= 9_999 {
+    result is not none
+  }
+
   lowered = text.lower_ascii()
   (mantissa, written_exponent) = lowered.cut('e')
   (whole, after_point) = mantissa.cut('.')

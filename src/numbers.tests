@@ -42,6 +42,12 @@ test "other text isn't a number" {
   expect Number.parse(text) is none
 }
 
+test "a number may have 5,000 digits, and no more" {
+  (sign, point) = (each("", "-"), each("", "."))
+  expect Number.parse("{sign}{point}{"7".repeat(5_000)}") is not none
+  expect Number.parse("{sign}{point}{"7".repeat(5_001)}") is none
+}
+
 test is_within {
   "0.1", "1.0", "1.1"                         => true
   "0.1", "1.0", "0.9"                         => true
