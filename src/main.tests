@@ -267,3 +267,134 @@ test "a bus that isn't there is an error" with scenarios {
     expect ran.stderr.starts_with("busreplay: can't reach the bus: ")
   })
 }
+
+test "a malformed reply is one mismatch, and the replay goes on" with scenarios {
+  stdout = """
+    step 2 (line 3), psu: malformed reply: expected [], saw [a=1 b=2 a=3]
+    step 3 (line 5), dmm: malformed reply: expected [volts=5], saw [<hidden>]
+    FAILED: 3 of 3 steps answered, 2 mismatches
+
+    """
+  expect replay_over_tcp([
+    (unlock_request, "1 psu status=ok\n"),
+    ("2 psu SET 5\n", "2 psu a=1 b=2 a=3\n"),
+    ("3 dmm READ\n", "3 dmm last=open sesame\n"),
+  ]) == CommandResult { exit_code: 1, stdout }
+}
+
+// A model of the whole program, written from SPEC.md and NOTES.md. It shares no code with it.
+
+type Device = psu | dmm
+type Volts = Int where 8 <= it <= 12
+type Reading = absent | volts(Volts) | word(is_capital: Bool) | echo
+data Field { recorded: Reading, seen: Reading }
+type Action = unlock(is_accepted: Bool) | read_fields(Field, Field)
+type Actions = List<(Device, Action)> where 1 <= it.size <= 6
+
+const model_tolerances: Str = "psu a 1\ndmm a 20%\ndmm unused 100\nscope b 100"
+
+fn spell(reading: Reading) -> Text? {
+  match reading {
+    :absent => none
+    :volts(volts) => "{volts}"
+    :word(is_capital) => if is_capital { "CV" } else { "cv" }
+    :echo => "sesame"
+  }
+}
+
+fn reply_line(device: Device, a: Reading, b: Reading) -> Text {
+  fields = [("a", a), ("b", b)].filter_map(
+    ((name, reading)) => spell(reading).map(value => " {name}={value}")
+  )
+  "< {device.name}{fields.join("")}\n"
+}
+
+// Returns the recording and the fakes' log.
+fn model_files(actions: [(Device, Action)]) -> (Text, Text) {
+  var recording = "", log = ""
+  for (device, action) in actions {
+    match action {
+      :unlock(is_accepted) => {
+        exchange = "> {device.name} UNLOCK sesame\n< {device.name} status="
+        recording.add("{exchange}ok\n")
+        log.add("{exchange}{if is_accepted { "ok" } else { "denied" }}\n")
+      }
+      :read_fields(a, b) => {
+        recording.add("> {device.name} READ\n" + reply_line(device, a.recorded, b.recorded))
+        log.add("> {device.name} READ\n" + reply_line(device, a.seen, b.seen))
+      }
+    }
+  }
+
+  (recording, log)
+}
+
+fn model_mismatch(device: Device, name: Str, field: Field) -> Text? {
+  var within = ""
+  if name == "a" and field.recorded is :volts(recorded) {
+    (limit, written) = if device is :psu { (100, "1") } else { (20 * recorded, "20%") }
+    if field.seen is :volts(seen) and 100 * (seen - recorded).abs() <= limit { return none }
+    within = " within {written}"
+  }
+
+  if field.recorded == field.seen { return none }
+  [expected, saw] = [field.recorded, field.seen].map(reading => {
+    if reading is :echo { "<hidden>" } else { spell(reading) else "<no such field>" }
+  }) else panic("there are two readings")
+
+  "{name}: expected {expected}{within}, saw {saw}"
+}
+
+fn model_result(actions: [(Device, Action)]) -> CommandResult {
+  var stdout = "", mismatches = 0, answered = 0, locked = Set<Device>()
+  for (device, action) in actions {
+    place = "step {answered + 1} (line {2 * answered + 1}), {device.name}"
+    var found = List<Text>()
+    match action {
+      :unlock(true) => _ = locked.swap_remove(device)
+      :unlock(false) => {
+        locked.add(device)
+        found.push("status: expected ok, saw denied")
+      }
+      :read_fields(_, _) if locked.has(device) => {
+        stdout.add("{place}: not sent, because the instrument hasn't accepted its unlock\n")
+        break
+      }
+      :read_fields(a, b) => {
+        fields = [("a", a), ("b", b)].sorted_by(((_, field)) => field.recorded is :absent)
+        found = fields.filter_map(((name, field)) => model_mismatch(device, name, field))
+      }
+    }
+
+    for mismatch in found { stdout.add("{place}: {mismatch}\n") }
+    mismatches += found.size
+    answered += 1
+  }
+
+  (heading, exit_code): (Str, u8) = if answered < actions.size {
+    ("STOPPED", 3)
+  } else if mismatches > 0 {
+    ("FAILED", 1)
+  } else {
+    ("PASSED", 0)
+  }
+
+  progress = "{answered} of {actions.size.with_noun("step")} answered"
+  stdout.add("{heading}: {progress}, {mismatches.with_noun("mismatch", "mismatches")}\n")
+  CommandResult { exit_code, stdout }
+}
+
+// Each instrument that has an unlock begins with one, or the recording would be refused.
+test "the report and the exit code agree with a model" (drawn: Actions) with scenarios {
+  var actions: List<(Device, Action)> = [(:psu, :unlock(true))]
+  if drawn.any(((device, action)) => device is :dmm and action is :unlock(_)) {
+    actions.push((:dmm, :unlock(true)))
+  }
+
+  actions.extend(drawn)
+  (recording, log) = model_files(actions)
+  files: [(Str, [u8])] = [("session", recording), ("log", log), ("limits", model_tolerances)]
+  scenarios.run(main, autostart: false, files: files, () => {
+    expect run_command("session limits --fakes log") == model_result(actions)
+  })
+}
