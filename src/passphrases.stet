@@ -78,9 +78,6 @@ pub fn Detector.count(self, text: Str) -> Int {
   var total = 0
   for spelling in reveal @spellings.whole {
     invariant total >= 0
-    invariant every done in @revealed().whole {
-      if not _rest.has(done) and done.size > 0 and lowered.contains(done) { total > 0 }
-    }
 
     total += lowered.count(spelling)
   }

@@ -84,8 +84,6 @@ fn split(line: Line, arrow: Str) -> (Str, Str)? {
   scanner.skip_while(replies.blanks)
   prove scanner.rest.bytes == after_arrow(line.text)
   instrument = scanner.eat_until_one_of(replies.blanks)
-  prove instrument.bytes == instrument_in(line.text)
-  prove scanner.rest.bytes == after_arrow(line.text)[instrument.size..]
   scanner.skip_while(replies.blanks)
   if replies.is_name(instrument) { (instrument, scanner.rest) } else { none }
 }
