@@ -24,11 +24,17 @@ spec fn rest_of(line: [u8]) -> [u8] {
   after_arrow(line)[instrument_in(line).size..].trim_start_chars(replies.blanks)
 }
 
-pub spec fn Request.written(self) -> [u8] {
+spec fn Request.written(self) -> [u8] {
   match self {
     :unlock(passphrase) => "UNLOCK ".bytes + passphrases.text_of(passphrase).bytes
     :command(text) => text.bytes
   }
+}
+
+spec fn Request.is_mistaken_unlock(self) -> Bool {
+  self is :command(text)
+    and text.word_list().first() is some(verb)
+    and verb.equals_no_case_ascii("UNLOCK")
 }
 
 spec fn Step.is_written_as(self, request: Line, reply: Line) -> Bool {
@@ -49,6 +55,11 @@ pub fn parse(file: [u8]) -> List<Step> {
       and every index, step in result {
         step.is_written_as(written[2 * index], written[2 * index + 1])
       }
+  }
+
+  // An unlock is never taken for a command, which would leave its passphrase unprotected.
+  claim if succeeds {
+    every step in result { not step.request.is_mistaken_unlock() }
   }
 
   var steps = List<Step>()
@@ -90,11 +101,7 @@ fn split(line: Line, arrow: Str) -> (Str, Str)? {
 
 fn parse_request(sent: Str, number: Int) -> Request {
   claim if succeeds { result.written() == sent.bytes }
-
-  // An unlock is never taken for a command, which would leave its passphrase unprotected.
-  claim if succeeds and result is :command(_) {
-    sent.word_list().first() is some(verb) and not verb.equals_no_case_ascii("UNLOCK")
-  }
+  claim if succeeds { not result.is_mistaken_unlock() }
 
   verb = sent.words().first() else fail BadLine { number, problem: "this step has no command" }
   if not verb.equals_no_case_ascii("UNLOCK") { return :command(sent) }
