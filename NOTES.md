@@ -38,7 +38,8 @@
   beyond that is compared as text.
 - Passphrases in the fakes' log are hidden too.
 - An instrument's name, a recorded field's name or a tolerance is hidden if it contains a whole
-  passphrase. If a passphrase runs across a reply's fields, all of that reply's values are hidden.
+  passphrase. If a passphrase, or eight bytes in a row of one, runs across a reply's names and
+  values, all of them are hidden.
 - A built-in fake answers `status=denied` to an unknown passphrase, `error=locked` to a command
   while it's locked, and `error=unknown_command` to one that isn't in its log. If there's no fake
   for an instrument, the replay stops.

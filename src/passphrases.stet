@@ -85,6 +85,20 @@ pub fn Detector.count(self, text: Str) -> Int {
   total
 }
 
+// Returns how many places in the text have a part of a passphrase, which may overlap. A part that
+// starts or ends with a separator is left out, since it needn't reach into a neighboring word.
+pub fn Detector.count_fragments(self, text: Str, separators: AsciiSet) -> Int {
+  lowered = text.lower_ascii()
+  var total = 0
+  for end in fragment_size..=lowered.size {
+    part = lowered.bytes[end - fragment_size..end]
+    if separators.has(part[0]) or separators.has(part[fragment_size - 1]) { continue }
+    if reveal @spellings.fragments.has(part) { total += 1 }
+  }
+
+  total
+}
+
 // Returns whether the text has a passphrase, or a part of one, as a truncated echo would.
 pub fn Detector.finds_trace(self, text: Str) -> Bool {
   claim every known: Passphrase {

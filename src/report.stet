@@ -11,6 +11,9 @@ import ./verdict { Finding, Outcome, Verdict }
 
 const hidden: Literal = "<hidden>"
 
+// What stands between the names and the values of a reply.
+const separators = ascii_set(" \t=")
+
 table heading(outcome: Outcome) -> Literal {
   :matched    => "PASSED"
   :mismatched => "FAILED"
@@ -150,11 +153,19 @@ fn write_fields(
 }
 
 // An unquoted passphrase such as `my key=42` reads as parts of several fields, and none of them
-// would be recognized alone.
+// would be recognized alone. So does a truncated one.
 fn splits_passphrase(reply: Reply, detector: Detector) -> Bool {
-  var inside_values = 0
-  for _, value in reply.fields { inside_values += detector.count(value.written) }
-  detector.count(reply.written) > inside_values
+  var whole = detector.count(reply.written)
+  var fragments = detector.count_fragments(reply.written, separators)
+  if whole == 0 and fragments == 0 { return false }
+
+  for name, value in reply.fields {
+    whole -= detector.count(value.written)
+    fragments -= detector.count_fragments(name, separators)
+    fragments -= detector.count_fragments(value.written, separators)
+  }
+
+  whole > 0 or fragments > 0
 }
 
 fn show_field(

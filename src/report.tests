@@ -70,12 +70,24 @@ test "a passphrase that reads as several fields is hidden" {
     == ["<hidden>: expected <hidden>, saw <no such field>"]
 }
 
+test "a truncated passphrase that reads as several fields is hidden" {
+  passphrase = "user=admin pass=hunter2"
+  expect mismatches("LOG?", "", "user=admin pass=hunt", passphrase) == [
+    "<hidden>: expected <no such field>, saw <hidden>",
+    "<hidden>: expected <no such field>, saw <hidden>",
+  ]
+  expect mismatches("LOG?", "last=admin pass=hunter", "last=admin", passphrase)
+    == ["<hidden>: expected <hidden>, saw <no such field>"]
+}
+
 test "a name or a tolerance is hidden only if it has a whole passphrase" {
   expect report_on("READ", "a=1", "a=2", passphrase: "psu")
     .starts_with("step 1 (line 1), <hidden>: a:")
   expect mismatches("READ", "amps=1", "amps=3", passphrase: "2%")
     == ["amps: expected 1 within <hidden>, saw 3"]
   expect mismatches("READ", "temperature=1", "temperature=2", passphrase: "temperature lab")
+    == ["temperature: expected 1, saw 2"]
+  expect mismatches("READ", "a=1 temperature=1", "a=1 temperature=2", passphrase: "lab temperature")
     == ["temperature: expected 1, saw 2"]
 }
 
