@@ -30,7 +30,8 @@ the files, blank lines and lines that start with `#` are skipped.
     > psu MEASURE
     < psu volts=5.000 amps=+2.5E-01 mode=CV firmware="1.10"
 
-- The passphrase is the rest of the line after `UNLOCK `. An instrument accepts it with `status=ok`.
+- The passphrase is the rest of the line after `UNLOCK `, with any spaces at its ends. An instrument
+  accepts it with `status=ok`.
 - A reply is any number of `name=value` fields. Names of fields and instruments are made of ASCII
   letters, digits, `_`, `-` and `.`.
 - A value is a number if it reads as one, and otherwise text. A value in quotes is always text, and
@@ -62,16 +63,45 @@ compared. If a reply to a later step has a passphrase in another encoding, such 
 recognized.
 
 ## What's proved, and what's tested
-Proved, for every recording and whatever the bus answers:
-- Steps are handed to the bus in order and as recorded, each at most once, and only after every
-  earlier step has had its reply.
-- An instrument that the recording unlocks is sent a command only if its latest unlock was accepted.
-- Two numbers match exactly when they're within the tolerance for that instrument and field. Text
-  matches only the same text, and a missing or extra field is a mismatch.
-- Each answered step is judged to differ exactly when its reply is malformed or has such a mismatch.
-  The verdict is a pass only if every step was answered and none differs.
+The proofs hold for any files and whatever the bus answers. They don't rule out a crash or a hang.
 
-Only tested: that no passphrase is printed; reading the files, numbers and replies, which includes
-recognizing `status=ok`; pairing replies with steps over TCP; that a replay never stops without
-cause; the built-in fakes; and the report's text and exit code. The compiler also checks that only
-src/passphrases.stet can read a passphrase once it has been parsed.
+**Passphrases.** Proved: no name, value or reply that the report quotes has a passphrase from the
+recording or the fakes' log in it, whatever the case of its ASCII letters. A line that says `UNLOCK`
+is never taken for an ordinary command. Nothing but the report and the usage goes to standard
+output.
+- The proof is about each quotation by itself, and about whole passphrases. It relies on `quote`
+  being the only method in src/pages.stet that takes outside text.
+- Only tested: hiding a part of a passphrase, an escaped one, one that runs across fields, and the
+  reply to an unlock, and that no command is shown.
+- The compiler checks that only src/passphrases.stet can read a parsed passphrase, and that errors
+  are printed only for wrong options or from main's `Failure`, which has no field for a file's or a
+  reply's text.
+
+**Sending.** Proved: the steps are the recording's lines, in order, with each command and passphrase
+byte for byte. Each is handed to the bus at most once, and only after every earlier step has had its
+reply. Over TCP it's written once, as one line, and a reply is the next line that's read, which has
+to have that step's number and instrument. The replay stops early only if the bus gave no reply, or
+at a command for a locked instrument.
+- Only tested: the built-in fakes, the timeout, and that a good reply over TCP is never called lost.
+
+**Unlocking.** Proved: an instrument that the recording unlocks is sent a command only if its latest
+unlock was answered with `status=ok`.
+- Only tested: that a recording with a command before its unlock is refused before anything is sent.
+
+**Matching.** Proved: two numbers match exactly when they're within the tolerance that the file
+gives for that instrument and field, or equal if it gives none. Text matches only the same text, and
+a missing or extra field is a mismatch. Reading a reply leaves out nothing but blanks. A number has
+the value that was written, and any decimal of up to 5,000 characters, with its last digit's place
+from 1e-9999 to 1e9999, is read as a number unless it's in quotes.
+- Only tested: where a reply is divided into fields, and which text a value in quotes stands for.
+
+**The verdict.** Proved: the replies that are judged are exactly those that came. Each step that
+differs is found once, in order, with the reply that was seen and each mismatched field once. The
+report starts one line for each mismatch and one for a stop, and its last line is given those
+counts. A replay exits with 0 exactly when every step was answered and matched and the report was
+written, and likewise with 1 and 3 as the table above says.
+- Only tested: what each line of the report says, which is compared with a model of the whole
+  program, and the error messages.
+
+The proofs about reading cover the files and replies that are accepted. That valid ones are
+accepted, and wrong ones refused, is only tested.
