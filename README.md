@@ -98,8 +98,8 @@ from 1e-9999 to 1e9999, is read as a number unless it's in quotes.
 **The verdict.** Proved: the replies that are judged are exactly those that came. Each step that
 differs is found once, in order, with the reply that was seen and each mismatched field once. The
 report starts one line for each mismatch and one for a stop, and its last line is given those
-counts. A replay exits with 0 exactly when every step was answered and matched and the report was
-written, and likewise with 1 and 3 as the table above says.
+counts. A replay exits with 0 only if every step was answered and matched and the report was
+written, and with 1 or 3 only as the table above says.
 - Only tested: what each line of the report says, which is compared with a model of the whole
   program, and the error messages.
 
