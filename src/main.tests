@@ -91,6 +91,15 @@ test "wrong input is refused without being quoted" with scenarios {
   })
 }
 
+test "steps can't hide in a comment that ends with CR" with scenarios {
+  with_demo(() => {
+    write_file("session", "> dmm READ\n< dmm ohms=1\n# merged\r> dmm READ\r< dmm ohms=2\r")
+    write_file("new", "> dmm READ\n< dmm ohms=1")
+    expect run_command("session limits --fakes new")
+      == refusal("line 3 of the recording: a line has to end with LF or CR LF, and not CR")
+  })
+}
+
 test "a damaged recording never shows its passphrase" (position: u16, new_byte: u8?)
     with scenarios {
   var damaged = copy "> psu UNLOCK zqzxjx\n< psu status=ok\n> psu READ\n< psu volts=1\n".bytes
