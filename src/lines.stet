@@ -24,6 +24,11 @@ pub fn significant(file: [u8]) -> List<Line> {
     file.utf8() is some(text) and are_significant(result, text.lines())
   }
 
+  // What an editor shows as a line of its own is never read, or skipped, as a part of another.
+  claim if succeeds {
+    file.utf8() is some(text) and every line in text.lines() { not line.trim_start().has('\r') }
+  }
+
   text = file.utf8()
     else fail BadLine { number: first_damaged_line(file), problem: "the text isn't UTF-8" }
 
