@@ -35,11 +35,11 @@ pub fn significant(file: [u8]) -> List<Line> {
   var lines = List<Line>()
   for index, line in text.lines() {
     content = line.trim_start()
-    if content.is_empty() or content.starts_with("#") { continue }
     if content.has('\r') {
       fail BadLine { number: index + 1, problem: "a line has to end with LF or CR LF, and not CR" }
     }
 
+    if content.is_empty() or content.starts_with("#") { continue }
     lines.push(Line { number: index + 1, text: content })
   }
 
