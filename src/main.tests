@@ -100,6 +100,16 @@ test "steps can't hide in a comment that ends with CR" with scenarios {
   })
 }
 
+test "an unlock with a no-break space isn't sent as a command" with scenarios {
+  unlock = "> psu UNLOCK\u{a0}sesame\n< psu"
+  with_demo(() => {
+    write_file("session", "{unlock} status=ok\n> psu SET 5\n< psu")
+    write_file("new", "{unlock} status=denied got=sesame\n> psu SET 5\n< psu")
+    expect run_command("session limits --fakes new")
+      == refusal("line 1 of the recording: expected UNLOCK in capitals, a space and a passphrase")
+  })
+}
+
 test "a damaged recording never shows its passphrase" (position: u16, new_byte: u8?)
     with scenarios {
   var damaged = copy "> psu UNLOCK zqzxjx\n< psu status=ok\n> psu READ\n< psu volts=1\n".bytes
