@@ -31,10 +31,22 @@ spec fn Request.written(self) -> [u8] {
   }
 }
 
+// Whether UNLOCK is the first name in the text, whatever stands before and after it.
+spec fn begins_with_unlock(text: [u8]) -> Bool {
+  text.find_in(replies.name_characters) is some(start)
+    and start + 6 <= text.size
+    and text[start..start + 6].equals_no_case_ascii("UNLOCK")
+    and (start + 6 == text.size or not replies.name_characters.has(text[start + 6]))
+}
+
+// A query such as `UNLOCK?` or `UNLOCK:STATE?` has no room for a passphrase.
+spec fn is_bare_query(text: [u8]) -> Bool {
+  text.ends_with("?")
+    and every byte in text { replies.name_characters.has(byte) or byte is ':' | '?' }
+}
+
 spec fn Request.is_mistaken_unlock(self) -> Bool {
-  self is :command(text)
-    and text.word_list().first() is some(verb)
-    and verb.equals_no_case_ascii("UNLOCK")
+  self is :command(text) and begins_with_unlock(text) and not is_bare_query(text)
 }
 
 spec fn Step.is_written_as(self, request: Line, reply: Line) -> Bool {

@@ -42,6 +42,18 @@ test "a wrong request is refused" {
   expect parse("{command}{line}\n< psu\n") fails BadLine { number: 3, .. }
 }
 
+test "only a space can stand between UNLOCK and its passphrase" (separator: Char) {
+  if separator is ' ' | '\n' or replies.is_name("{separator}") { return }
+
+  expect parse("> psu UNLOCK{separator}sesame\n< psu") fails BadLine { number: 1, .. }
+}
+
+test "a command that only mentions an unlock, or asks about one, is accepted" {
+  text = each("UNLOCK?", "unlock:state?", "UNLOCKED", "UNLOCK_DOOR 2", "DOOR UNLOCK", "*")
+  [step] = parse("> psu {text}\n< psu") else panic("there's one step")
+  expect step.request is :command(sent) and sent == text
+}
+
 test "a wrong or missing reply is refused" {
   line = each("> psu SET", "< dmm a=1", "< a=1", "< psu 5", "<")
   expect parse("> psu SET\n{line}\n") fails BadLine { number: 2, .. }

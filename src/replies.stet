@@ -8,7 +8,7 @@ pub type Reply { pub readonly written: Text, pub readonly fields: Map<Text, Valu
 
 pub const blanks = ascii_set(" \t")
 
-const name_characters =
+pub const name_characters =
   ascii_set_where(c => c is 'a'..='z' | 'A'..='Z' | '0'..='9' | '_' | '-' | '.')
 
 const special_in_quotes = ascii_set(`"\`)
