@@ -22,7 +22,9 @@
 - An instrument needs a passphrase if the recording has an `UNLOCK` for it anywhere.
 - A recording is refused if it has no steps, or has a command for an instrument that, going by the
   recorded replies, is still locked. That includes a harmless query before the unlock.
-- `unlock` in lower case, or with no passphrase, is refused and not sent as an ordinary command.
+- A command whose first name is `UNLOCK`, in any case, is refused unless it's a proper unlock. That
+  covers `unlock x`, `UNLOCK=x`, `:UNLOCK x`, a no-break space and a missing passphrase. A bare
+  query, such as `UNLOCK?` or `UNLOCK:STATE?`, is an ordinary command.
 - A refused unlock locks its instrument, even after an earlier one was accepted. The replay goes on,
   so a recorded retry is sent, and stops at the first command for a locked instrument.
 - A step is never skipped or sent again. A timeout, a lost connection, a line for another step or

@@ -66,9 +66,9 @@ recognized.
 The proofs hold for any files and whatever the bus answers. They don't rule out a crash or a hang.
 
 **Passphrases.** Proved: no name, value or reply that the report quotes has a passphrase from the
-recording or the fakes' log in it, whatever the case of its ASCII letters. A line that says `UNLOCK`
-is never taken for an ordinary command. Nothing but the report and the usage goes to standard
-output.
+recording or the fakes' log in it, whatever the case of its ASCII letters. A request whose first name
+is `UNLOCK` is never taken for an ordinary command, unless it's a bare query such as `UNLOCK?`.
+Nothing but the report and the usage goes to standard output.
 - The proof is about each quotation by itself, and about whole passphrases. It relies on `quote`
   being the only method in src/pages.stet that takes outside text.
 - Only tested: hiding a part of a passphrase, an escaped one, one that runs across fields, and the

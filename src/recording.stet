@@ -115,8 +115,8 @@ fn parse_request(sent: Str, number: Int) -> Request {
   claim if succeeds { result.written() == sent.bytes }
   claim if succeeds { not result.is_mistaken_unlock() }
 
-  verb = sent.words().first() else fail BadLine { number, problem: "this step has no command" }
-  if not verb.equals_no_case_ascii("UNLOCK") { return :command(sent) }
+  if sent.trim().is_empty() { fail BadLine { number, problem: "this step has no command" } }
+  if not resembles_unlock(sent) { return :command(sent) }
 
   // A near miss is refused, since as an ordinary command its passphrase wouldn't be protected.
   if sent.strip_prefix("UNLOCK ") is some(passphrase) and not passphrase.is_blank() {
@@ -124,6 +124,14 @@ fn parse_request(sent: Str, number: Int) -> Request {
   }
 
   fail BadLine { number, problem: "expected UNLOCK in capitals, a space and a passphrase" }
+}
+
+fn resembles_unlock(sent: [u8]) -> Bool {
+  start = sent.find_in(replies.name_characters) else return false
+  verb = sent[start..sent.skip(start, replies.name_characters)]
+  is_query =
+    sent.ends_with("?") and sent.all(byte => replies.name_characters.has(byte) or byte is ':' | '?')
+  verb.equals_no_case_ascii("UNLOCK") and not is_query
 }
 
 fn parse_reply(line: Line, asked: Str) -> Reply {
