@@ -235,7 +235,7 @@ test "a controller that repeats a passphrase at a later step doesn't get it prin
   expect replay_over_tcp(script, recorded: recorded) == CommandResult { exit_code: 1, stdout }
 }
 
-fn stopped_at_unlock(reason: Str) -> CommandResult {
+fn stopped_at_first_step(reason: Str) -> CommandResult {
   stdout = "step 1 (line 1), psu: {reason}\nSTOPPED: 0 of 3 steps answered, 0 mismatches\n"
   CommandResult { exit_code: 3, stdout }
 }
@@ -244,7 +244,7 @@ test "a reply that's missing or unfinished stops the replay" with scenarios {
   answer = each("", "1 psu status=ok")
   hangs_up = each(false, true)
   reason = if hangs_up { "the connection to the bus was lost" } else { "no reply came in time" }
-  expect replay_over_tcp([(unlock_request, answer)], hangs_up) == stopped_at_unlock(reason)
+  expect replay_over_tcp([(unlock_request, answer)], hangs_up) == stopped_at_first_step(reason)
 }
 
 test "a last step that gets no reply isn't a pass" with scenarios {
@@ -263,7 +263,7 @@ test "a line for another step or instrument isn't taken as the reply" with scena
   answer =
     each("2 psu status=ok\n", "1 dmm status=ok\n", "1 psu2 status=ok\n", "open sesame?\n", "\n")
   expect replay_over_tcp([(unlock_request, answer)])
-    == stopped_at_unlock("the bus sent a line that isn't the reply to this step")
+    == stopped_at_first_step("the bus sent a line that isn't the reply to this step")
 }
 
 test "a repeated reply doesn't release the next step" with scenarios {
@@ -277,6 +277,14 @@ test "a repeated reply doesn't release the next step" with scenarios {
 
     """
   expect replay_over_tcp(script) == CommandResult { exit_code: 3, stdout }
+}
+
+test "a controller's echo of a request doesn't release the next step" with scenarios {
+  request = each("READ", "UNLOCK open sesame")
+  line = "1 psu {request}\n"
+  recorded = "> psu {request}\n< psu status=ok\n> dmm READ\n< dmm\n> dmm READ\n< dmm"
+  expect replay_over_tcp([(line, line)], recorded: recorded)
+    == stopped_at_first_step("the bus sent this step back instead of a reply")
 }
 
 test "a bus that isn't there is an error" with scenarios {
