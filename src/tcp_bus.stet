@@ -7,6 +7,7 @@ import streams
 import tasks
 import ./bus { Answer, Bus, Loss }
 import ./passphrases { Passphrase }
+import ./replies { Reply }
 
 // Firmware that sends without ever ending its line would otherwise use up the memory.
 const max_reply_bytes = 256 * 1024 * 1024
@@ -40,6 +41,9 @@ pub TcpBus is Bus {
 
     claim before net.Conn.next_line(_, _, _) { net.Conn.add returned _ }
     claim if result is :ok(:reply(fields)) { came_in_reply(step, instrument, fields) }
+    claim if result is :ok(:reply(fields)) {
+      fields != "UNLOCK ".bytes + passphrases.text_of(passphrase).bytes
+    }
 
     header = "{step} {instrument}"
     :ok(@exchange(header, connection => passphrases.send_unlock(connection, header, passphrase)))
@@ -52,6 +56,11 @@ pub TcpBus is Bus {
 
     claim before net.Conn.next_line(_, _, _) { net.Conn.add returned _ }
     claim if result is :ok(:reply(fields)) { came_in_reply(step, instrument, fields) }
+
+    // An echo is never taken for the reply, unless it reads as one, as `volts=5` does.
+    claim if result is :ok(:reply(fields)) and fields == text.bytes {
+      Reply.parse(fields) is not none
+    }
 
     header = "{step} {instrument}"
     :ok(@exchange(header, connection => connection.add("{header} {text}\n")))
