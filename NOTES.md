@@ -29,8 +29,10 @@
   so a recorded retry is sent, and stops at the first command for a locked instrument.
 - A step is never skipped or sent again. A timeout, a lost connection, a line for another step or
   instrument, or a reply of over 256 MiB stops the replay.
-- A reply that has the right step and instrument but malformed fields counts as one mismatch, and
-  the replay goes on.
+- So does a request that comes back unchanged, as from a controller with echo on. If the command
+  itself reads as fields, such as `volts=5`, that counts as its reply.
+- Any other reply that has the right step and instrument but malformed fields counts as one
+  mismatch, and the replay goes on.
 - The order of fields doesn't matter. A number never matches text, and a tolerance has no effect on
   text.
 - A percentage allows no drift from a recorded 0.

@@ -13,6 +13,7 @@ pub table Loss | message: Literal {
   timed_out    | "no reply came in time"
   broken       | "the connection to the bus was lost"
   out_of_turn  | "the bus sent a line that isn't the reply to this step"
+  echoed       | "the bus sent this step back instead of a reply"
   too_long     | "the reply is too long"
   no_such_fake | "there is no fake instrument with that name"
 }

@@ -24,6 +24,12 @@ pub fn send_unlock(connection: net.Conn, header: Str, passphrase: Passphrase) {
   connection.add("{header} UNLOCK {reveal passphrase}\n")
 }
 
+pub fn is_unlock_with(passphrase: Passphrase, request: [u8]) -> Bool {
+  claim result == (request == "UNLOCK ".bytes + text_of(passphrase).bytes)
+
+  request == "UNLOCK {reveal passphrase}".bytes
+}
+
 // This many bytes in a row count as part of a passphrase. With fewer, ordinary words would too.
 const fragment_size = 8
 

@@ -46,7 +46,10 @@ pub TcpBus is Bus {
     }
 
     header = "{step} {instrument}"
-    :ok(@exchange(header, connection => passphrases.send_unlock(connection, header, passphrase)))
+    answer =
+      @exchange(header, connection => passphrases.send_unlock(connection, header, passphrase))
+    is_echo = answer is :reply(fields) and passphrases.is_unlock_with(passphrase, fields)
+    :ok(if is_echo { :lost(:echoed) } else { answer })
   }
 
   fn command(edit self, step: Int, instrument: Str, text: Str) -> Bus.command {
@@ -63,7 +66,9 @@ pub TcpBus is Bus {
     }
 
     header = "{step} {instrument}"
-    :ok(@exchange(header, connection => connection.add("{header} {text}\n")))
+    answer = @exchange(header, connection => connection.add("{header} {text}\n"))
+    is_echo = answer is :reply(fields) and fields == text.bytes and Reply.parse(fields) is none
+    :ok(if is_echo { :lost(:echoed) } else { answer })
   }
 }
 
