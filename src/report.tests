@@ -80,6 +80,26 @@ test "a truncated passphrase that reads as several fields is hidden" {
     == ["<hidden>: expected <hidden>, saw <no such field>"]
 }
 
+test "a passphrase is hidden when it comes back with other punctuation" {
+  (passphrase, echo): (Str, Str) = each(
+    ("correct horse battery", "correct_horse_battery"),
+    ("correct horse battery", "UNLOCK,correct,horse,ba..."),
+    ("correct horse battery", "correct%20horse%20battery"),
+    ("correct horse battery", "CorrectHorseBattery"),
+    ("open  sesame", `"open sesame"`),
+    ("'sesame'", "sesame"),
+    ("hunter2,", "hunter2"),
+    ("ключ 7", "КЛЮЧ-7"),
+  )
+  expect mismatches("LOG?", "last=none n=1", "last={echo} n=2", passphrase)
+    == ["last: expected none, saw <hidden>", "n: expected 1, saw 2"]
+}
+
+test "a passphrase is hidden when it comes back as a word in each field" {
+  expect mismatches("LOG?", "arg1=x arg2=y", "arg1=open arg2=sesame")
+    == ["arg1: expected x, saw <hidden>", "arg2: expected y, saw <hidden>"]
+}
+
 test "a name or a tolerance is hidden only if it has a whole passphrase" {
   expect report_on("READ", "a=1", "a=2", passphrase: "psu")
     .starts_with("step 1 (line 1), <hidden>: a:")
