@@ -1,3 +1,4 @@
+import unicode
 import ./passphrases
 import ./recording
 import ./replay { Transcript }
@@ -138,5 +139,54 @@ test "no echo gets into the report, whatever the passphrase" (
     if Reply.parse(echo) is not none {
       expect not report_on("LOG?", echo, "a=1", passphrase).contains("Z")
     }
+  }
+}
+
+table Word | text: Str {
+  short    | "z"
+  long     | "zq7zq7z"
+  cyrillic | "ж"
+}
+
+table Gap    | text: Str {
+  space      | " "
+  spaces     | "  "
+  tab        | "\t"
+  no_break   | "\u{a0}"
+  hyphen     | "-"
+  underscore | "_"
+  comma      | ","
+  equals     | "="
+  apostrophe | "'"
+  quote      | `"`
+  backslash  | `\`
+}
+
+// Each word has a Z or a Ж, which nothing else in the report has.
+test "no echo gets into the report, whatever stands between its words" (
+  drawn: List<(Gap, Word, Gap)>,
+  is_in_capitals: Bool,
+) {
+  if drawn.is_empty() { return }  // There's no passphrase.
+
+  passphrase = drawn.map(((gap, word, _)) => "{gap.text}{word.text}").join("")
+  words = drawn.map(((_, word, _)) => {
+    if is_in_capitals { unicode.upper(word.text) } else { copy word.text }
+  })
+
+  respelled = List.filled_by(words.size, at => "{words[at]}{drawn[at].2.text}").join("")
+  for echo in [
+    respelled,
+    "a={respelled}",
+    "a=\"{replies.escape(respelled)}\"",
+    "a={respelled.percent_encode()}",
+    "a={words.join("")}",
+    List.filled_by(words.size, at => "a{at}={words[at]}").join(" "),
+    words.map(word => "{word}=1").join(" "),
+  ] {
+    var reports = [report_on("LOG?", "a=1", echo, passphrase)].list()
+    if Reply.parse(echo) is not none { reports.push(report_on("LOG?", echo, "a=1", passphrase)) }
+    shown = unicode.lower(reports.join(""))
+    expect not ["z", "ж", "%d0"].any(letter => shown.contains(letter))
   }
 }
