@@ -43,7 +43,9 @@
 - Passphrases in the fakes' log are hidden too.
 - An instrument's name, a recorded field's name or a tolerance is hidden if it contains a whole
   passphrase. If a passphrase, or eight bytes in a row of one, runs across a reply's names and
-  values, all of them are hidden.
+  values, or across just its values or just its names, all of them are hidden.
+- Punctuation is ignored only at a passphrase's ends and between its words, so the passphrase `1234`
+  doesn't hide the reading `12.34`.
 - A built-in fake answers `status=denied` to an unknown passphrase, `error=locked` to a command
   while it's locked, and `error=unknown_command` to one that isn't in its log. If there's no fake
   for an instrument, the replay stops.

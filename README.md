@@ -58,9 +58,10 @@ such as `3 psu volts=5.002`. `--timeout 30s` sets how long to wait for it (10s b
 ## Passphrases
 The report never shows a command, and an error never quotes a file. In the reply to an unlock, every
 value but `ok` and `denied` is shown as `<hidden>`. So is any other value that has a passphrase in
-it, or eight bytes in a row of one, whatever the case of its ASCII letters. Hidden values are still
-compared. If a reply to a later step has a passphrase in another encoding, such as hex, that isn't
-recognized.
+it, or eight bytes in a row of one, whatever its case and whatever stands between its words. So
+`open sesame` is also found in `Open_Sesame`, `open%20sesame` and `arg1=open arg2=sesame`. Hidden
+values are still compared. If a reply to a later step has a passphrase in another encoding, such as
+hex or base64, that isn't recognized.
 
 ## What's proved, and what's tested
 The proofs hold for any files and whatever the bus answers. They don't rule out a crash or a hang.
@@ -71,8 +72,8 @@ is `UNLOCK` is never taken for an ordinary command, unless it's a bare query suc
 Nothing but the report and the usage goes to standard output.
 - The proof is about each quotation by itself, and about whole passphrases. It relies on `quote`
   being the only method in src/pages.stet that takes outside text.
-- Only tested: hiding a part of a passphrase, an escaped one, one that runs across fields, and the
-  reply to an unlock, and that no command is shown.
+- Only tested: hiding a part of a passphrase, an escaped one, one with other punctuation, one that
+  runs across fields, and the reply to an unlock, and that no command is shown.
 - The compiler checks that only src/passphrases.stet can read a parsed passphrase, and that errors
   are printed only for wrong options or from main's `Failure`, which has no field for a file's or a
   reply's text.

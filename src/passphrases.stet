@@ -1,5 +1,6 @@
 // The only module that can see inside a passphrase.
 import net
+import unicode
 import ./bus { Bus }
 import ./replies
 
@@ -32,6 +33,9 @@ pub fn is_unlock_with(passphrase: Passphrase, request: [u8]) -> Bool {
 
 // This many bytes in a row count as part of a passphrase. With fewer, ordinary words would too.
 const fragment_size = 8
+
+// What stands between the names and the values of a reply.
+const separators = ascii_set(" \t=")
 
 // The ways that the passphrases may be spelled in a reply, all in lower case.
 type Spellings { whole: Set<Text> = Set(), fragments: Set<List<u8>> = Set() }
@@ -66,7 +70,15 @@ pub fn Detector.add(edit self, passphrase: Passphrase) {
   plain = (reveal passphrase).trim().lower_ascii()
   edit spellings = reveal @spellings
   unquoted = plain.trim_chars(`"`)  // An instrument may take the quotes off `UNLOCK "sesame"`.
-  for spelling in [copy plain, copy unquoted, replies.escape(plain), replies.escape(unquoted)] {
+  words = words_of(plain)
+  for spelling in [
+    copy plain,
+    copy unquoted,
+    replies.escape(plain),
+    replies.escape(unquoted),
+    words.replace(" ", ""),
+    words,
+  ] {
     spellings.whole.add(spelling)
     for end in fragment_size..=spelling.size {
       spellings.fragments.add(spelling.bytes[end - fragment_size..end])
@@ -74,35 +86,55 @@ pub fn Detector.add(edit self, passphrase: Passphrase) {
   }
 }
 
-// Returns how many times a whole passphrase appears.
-pub fn Detector.count(self, text: Str) -> Int {
+// Returns just the letters and digits, in lower case, with one space wherever anything else parted
+// them.
+fn words_of(text: Str) -> Text {
+  unicode
+    .split_where(unicode.name_key(text), c => not (unicode.is_letter(c) or unicode.is_digit(c)))
+    .filter(word => not word.is_empty())
+    .join(" ")
+}
+
+// A text is searched as it is, and as words, since `open_sesame` gives away `open sesame`.
+fn readings(text: Str) -> [Text; 2] {
+  [text.lower_ascii(), words_of(text.bytes.percent_decode_lenient().utf8_lossy())]
+}
+
+// Returns how many times a whole passphrase appears in a reading.
+fn Detector.count_whole(self, reading: Str) -> Int {
   claim every known: Passphrase {
-    if @knows(known) and appears_in(known, text) { result > 0 }
+    core = lowered_core(known)
+    if @knows(known) and core.size > 0 and reading.contains(core) { result > 0 }
   }
 
-  lowered = text.lower_ascii()
   var total = 0
   for spelling in reveal @spellings.whole {
     invariant total >= 0
 
-    total += lowered.count(spelling)
+    total += reading.count(spelling)
   }
 
   total
 }
 
-// Returns how many places in the text have a part of a passphrase, which may overlap. A part that
-// starts or ends with a separator is left out, since it needn't reach into a neighboring word.
-pub fn Detector.count_fragments(self, text: Str, separators: AsciiSet) -> Int {
-  lowered = text.lower_ascii()
+// Returns how many places in a reading have a part of a passphrase that `counts` accepts.
+fn Detector.count_fragments(self, reading: Str, counts: fn([u8]) -> Bool) -> Int {
   var total = 0
-  for end in fragment_size..=lowered.size {
-    part = lowered.bytes[end - fragment_size..end]
-    if separators.has(part[0]) or separators.has(part[fragment_size - 1]) { continue }
-    if reveal @spellings.fragments.has(part) { total += 1 }
+  for end in fragment_size..=reading.size {
+    part = reading.bytes[end - fragment_size..end]
+    if counts(part) and reveal @spellings.fragments.has(part) { total += 1 }
   }
 
   total
+}
+
+// Returns whether the text has a whole passphrase.
+pub fn Detector.finds_whole(self, text: Str) -> Bool {
+  claim every known: Passphrase {
+    if @knows(known) and appears_in(known, text) { result }
+  }
+
+  readings(text).any(reading => @count_whole(reading) > 0)
 }
 
 // Returns whether the text has a passphrase, or a part of one, as a truncated echo would.
@@ -111,10 +143,23 @@ pub fn Detector.finds_trace(self, text: Str) -> Bool {
     if @knows(known) and appears_in(known, text) { result }
   }
 
-  lowered = text.lower_ascii()
-  for end in fragment_size..=lowered.size {
-    if reveal @spellings.fragments.has(lowered.bytes[end - fragment_size..end]) { return true }
-  }
+  readings(text).any(reading => {
+    @count_whole(reading) > 0 or @count_fragments(reading, _ => true) > 0
+  })
+}
 
-  @count(text) > 0
+// Returns whether the text has a trace of a passphrase that isn't inside any one of its pieces.
+pub fn Detector.finds_trace_across(self, text: Str, pieces: [Text]) -> Bool {
+  traces = @count_traces(text)
+  traces > 0 and traces > pieces.sum(piece => @count_traces(piece))
+}
+
+// A part that starts or ends with a separator is left out, since it needn't reach into the next
+// piece.
+fn Detector.count_traces(self, text: Str) -> Int {
+  readings(text).sum(reading => {
+    @count_whole(reading) + @count_fragments(reading, part => {
+      not separators.has(part[0]) and not separators.has(part[fragment_size - 1])
+    })
+  })
 }

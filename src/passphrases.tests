@@ -18,7 +18,7 @@ test "a passphrase is found wherever it is, even in capitals or quotes" (
     replies.escape(passphrase),
     copy passphrase.trim(),
   ] {
-    expect detector.count("{before}{echo}{after}") > 0
+    expect detector.finds_whole("{before}{echo}{after}")
     expect detector.finds_trace("{before}{echo}{after}")
   }
 }
@@ -27,7 +27,7 @@ test "eight bytes of a passphrase are a trace of it, and seven aren't" {
   detector = detector_of(["correct horse battery"])
   expect detector.finds_trace(each("got correct ...", " BATTERY", "ect hors"))
   expect not detector.finds_trace(each("correct", "battery low", ""))
-  expect detector.count("correct horse batter") == 0
+  expect not detector.finds_whole("correct horse batter")
 }
 
 test "a passphrase that was sent in quotes is found without them" {

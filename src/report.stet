@@ -11,9 +11,6 @@ import ./verdict { Finding, Outcome, Verdict }
 
 const hidden: Literal = "<hidden>"
 
-// What stands between the names and the values of a reply.
-const separators = ascii_set(" \t=")
-
 table heading(outcome: Outcome) -> Literal {
   :matched    => "PASSED"
   :mismatched => "FAILED"
@@ -153,19 +150,13 @@ fn write_fields(
 }
 
 // An unquoted passphrase such as `my key=42` reads as parts of several fields, and none of them
-// would be recognized alone. So does a truncated one.
+// would be recognized alone. Nor would its words in `arg1=my arg2=key arg3=42`.
 fn splits_passphrase(reply: Reply, detector: Detector) -> Bool {
-  var whole = detector.count(reply.written)
-  var fragments = detector.count_fragments(reply.written, separators)
-  if whole == 0 and fragments == 0 { return false }
-
-  for name, value in reply.fields {
-    whole -= detector.count(value.written)
-    fragments -= detector.count_fragments(name, separators)
-    fragments -= detector.count_fragments(value.written, separators)
-  }
-
-  whole > 0 or fragments > 0
+  names = reply.fields.keys()
+  values = reply.fields.map((_, value) => copy value.written)
+  detector.finds_trace_across(reply.written, names + values)
+    or detector.finds_trace_across(values.join(" "), values)
+    or detector.finds_trace_across(names.join(" "), names)
 }
 
 fn show_field(
@@ -182,7 +173,7 @@ fn show_field(
 // For the user's own words: an instrument, a recorded field's name or a tolerance. Sharing a few
 // letters with a passphrase doesn't hide one.
 fn show_name(edit page: Page, name: Str, detector: Detector) {
-  if detector.count(name) > 0 { page.say(hidden) } else { page.quote(name) }
+  if detector.finds_whole(name) { page.say(hidden) } else { page.quote(name) }
 }
 
 fn show_value(edit page: Page, written: Str, step: Step, detector: Detector) {
@@ -190,6 +181,17 @@ fn show_value(edit page: Page, written: Str, step: Step, detector: Detector) {
   if step.request is :unlock(_) and written is not "ok" | "denied" { return page.say(hidden) }
 
   escaped = error.printable(written, Int.max_value())
-  is_unsafe = detector.finds_trace(written) or detector.finds_trace(escaped)
+  is_unsafe = detector.finds_trace(written)
+    or detector.finds_trace(escaped)
+    or lists_passphrase(written, detector)
   if is_unsafe { page.say(hidden) } else { page.quote(escaped) }
+}
+
+// Text that wasn't read as fields may still look like them, as `arg=open arg=sesame` does.
+fn lists_passphrase(text: Str, detector: Detector) -> Bool {
+  if not text.has('=') { return false }
+
+  pairs = text.words().map(word => word.cut('='))
+  detector.finds_trace(pairs.map(((name, _)) => name).join(" "))
+    or detector.finds_trace(pairs.map(((name, value)) => value else name).join(" "))
 }

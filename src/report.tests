@@ -99,6 +99,13 @@ test "a passphrase is hidden when it comes back with other punctuation" {
 test "a passphrase is hidden when it comes back as a word in each field" {
   expect mismatches("LOG?", "arg1=x arg2=y", "arg1=open arg2=sesame")
     == ["arg1: expected x, saw <hidden>", "arg2: expected y, saw <hidden>"]
+  expect mismatches("LOG?", "", "arg=open arg=sesame")
+    == ["malformed reply: expected [], saw [<hidden>]"]
+}
+
+test "readings that only have a PIN's digits, with something between them, are shown" {
+  expect mismatches("READ", "a=12.34 b=12 c=34", "a=1.234 b=123 c=4", passphrase: "1234")
+    == ["a: expected 12.34, saw 1.234", "b: expected 12, saw 123", "c: expected 34, saw 4"]
 }
 
 test "a name or a tolerance is hidden only if it has a whole passphrase" {
