@@ -45,7 +45,7 @@
   passphrase. If a passphrase, or eight bytes in a row of one, runs across a reply's names and
   values, or across just its values or just its names, all of them are hidden.
 - Punctuation is ignored only at a passphrase's ends and between its words, so the passphrase `1234`
-  doesn't hide the reading `12.34`.
+  doesn't hide the reading `12.34`. In a passphrase that's mostly symbols, it isn't ignored at all.
 - A built-in fake answers `status=denied` to an unknown passphrase, `error=locked` to a command
   while it's locked, and `error=unknown_command` to one that isn't in its log. If there's no fake
   for an instrument, the replay stops.

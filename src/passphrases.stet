@@ -68,21 +68,25 @@ pub fn Detector.add(edit self, passphrase: Passphrase) {
   }
 
   plain = (reveal passphrase).trim().lower_ascii()
-  edit spellings = reveal @spellings
   unquoted = plain.trim_chars(`"`)  // An instrument may take the quotes off `UNLOCK "sesame"`.
+  edit spellings = reveal @spellings
+  for spelling in [copy plain, copy unquoted, replies.escape(plain), replies.escape(unquoted)] {
+    spellings.add(spelling)
+  }
+
+  // Words don't give away a passphrase that's mostly symbols, and the p of `p@$$` is everywhere.
   words = words_of(plain)
-  for spelling in [
-    copy plain,
-    copy unquoted,
-    replies.escape(plain),
-    replies.escape(unquoted),
-    words.replace(" ", ""),
-    words,
-  ] {
-    spellings.whole.add(spelling)
-    for end in fragment_size..=spelling.size {
-      spellings.fragments.add(spelling.bytes[end - fragment_size..end])
-    }
+  letters = words.replace(" ", "")
+  if 2 * letters.char_count() >= plain.words().list().join("").char_count() {
+    spellings.add(words)
+    spellings.add(letters)
+  }
+}
+
+fn Spellings.add(edit self, spelling: Str) {
+  @whole.add(spelling)
+  for end in fragment_size..=spelling.size {
+    @fragments.add(spelling.bytes[end - fragment_size..end])
   }
 }
 

@@ -108,6 +108,11 @@ test "readings that only have a PIN's digits, with something between them, are s
     == ["a: expected 12.34, saw 1.234", "b: expected 12, saw 123", "c: expected 34, saw 4"]
 }
 
+test "the few letters among a passphrase's symbols don't hide the report" {
+  expect mismatches("READ", "amps=1", "amps=15", passphrase: each("p@$$", "!@#$1", "!@#"))
+    == ["amps: expected 1 within 2%, saw 15"]
+}
+
 test "a name or a tolerance is hidden only if it has a whole passphrase" {
   expect report_on("READ", "a=1", "a=2", passphrase: "psu")
     .starts_with("step 1 (line 1), <hidden>: a:")
