@@ -9,12 +9,13 @@ LIMIT_SECONDS = 40
 
 
 # Each step is an instrument, a command, the recorded reply and the fake's reply.
-def replay(steps, mismatches):
+def replay(steps, mismatches, tolerances=()):
     with open("session", "w") as session, open("fakes", "w") as fakes:
         for instrument, command, recorded, seen in steps:
             session.write(f"> {instrument} {command}\n< {instrument} {recorded}\n")
             fakes.write(f"> {instrument} {command}\n< {instrument} {seen}\n")
-    open("tolerances", "w").close()
+    with open("tolerances", "w") as file:
+        file.writelines(f"{instrument} {field} 0.5\n" for instrument, field in tolerances)
 
     command = [os.environ["PROGRAM"], "session", "tolerances", "--fakes", "fakes"]
     ran = subprocess.run(command, capture_output=True, text=True, timeout=LIMIT_SECONDS)
@@ -33,3 +34,26 @@ steps = []
 for n in range(COUNT):
     steps += [unlock("psu", f"code-{n:06}"), ("psu", "READ", "mode=CV", "mode=CC")]
 assert "<hidden>" not in replay(steps, COUNT)
+
+# The same, and its history has each one.
+steps = []
+for n in range(COUNT):
+    steps += [unlock("psu", f"code-{n:06}"), ("psu", "LOG?", "last=none", f"last=code-{n:06}")]
+assert "code" not in replay(steps, COUNT)
+
+# Many instruments, each with its own PIN and tolerance.
+steps = [unlock(f"dmm{n}", f"p{n:05}") for n in range(COUNT)]
+steps += [(f"dmm{n}", "READ", "ohms=1", "ohms=2") for n in range(COUNT)]
+replay(steps, COUNT, [(f"dmm{n}", "ohms") for n in range(COUNT)])
+
+# Many different commands.
+replay([("psu", f"SET {n}", "volts=1", "volts=2") for n in range(COUNT)], COUNT)
+
+# One reply with many fields, each with its own tolerance.
+recorded, seen = (" ".join(f"f{n}={value}" for n in range(COUNT)) for value in (1, 2))
+steps = [unlock("scope", "open sesame"), ("scope", "READ", recorded, seen)]
+replay(steps, COUNT, [("scope", f"f{n}") for n in range(COUNT)])
+
+# A long passphrase, and a long value that keeps nearly matching it.
+value = "a" * 20 * COUNT
+replay([unlock("psu", "a" * COUNT + "b"), ("psu", "READ", "x=1 y=1", f"x={value} y=2")], 2)
