@@ -1,17 +1,16 @@
 // Fake instruments that answer from a log, which has the same format as a recording.
 import ./bus { Bus }
-import ./passphrases { Passphrase }
+import ./passphrases { Numbering, Passphrase }
 import ./recording { Request, Step }
 import ./replies
 
 // The replies to one request, which are given in turn. The last one repeats.
 type Script { replies: List<Text> = [], next: Size = 0 }
 
-type Unlock { passphrase: Passphrase, script: Script }
-
 type Instrument {
   is_locked: Bool = false,
-  unlocks: List<Unlock> = [],
+  passphrases: Numbering,
+  unlocks: Map<Int, Script> = Map(),  // by the passphrase's number
   commands: Map<Text, Script> = Map(),
 }
 
@@ -21,7 +20,8 @@ pub fn Fakes.new(take log: List<Step>) -> Fakes {
   var instruments = Map<Text, Instrument>()
   for step in take log {
     Step { instrument, request, reply, .. } = take step
-    instruments.get_or_insert(instrument, Instrument {}).learn(request, reply.written)
+    edit fake = instruments.get_or_insert(instrument, Instrument { passphrases: Numbering.new() })
+    fake.learn(request, reply.written)
   }
 
   Fakes { instruments }
@@ -44,24 +44,15 @@ fn Instrument.learn(edit self, take request: Request, reply: Str) {
     :command(text) => @commands.get_or_insert(text, Script {}).replies.push(reply)
     :unlock(passphrase) => {
       @is_locked = true
-      match @find_unlock(passphrase) {
-        some(at) => @unlocks[at].script.replies.push(reply)
-        none => @unlocks.push(Unlock { passphrase, script: Script { replies: [reply] } })
-      }
+      number = @passphrases.number_of(passphrase)
+      @unlocks.get_or_insert(number, Script {}).replies.push(reply)
     }
   }
 }
 
-fn Instrument.find_unlock(self, passphrase: Passphrase) -> Int? {
-  @unlocks.find_where(known => passphrases.are_same(known.passphrase, passphrase))
-}
-
 fn Instrument.unlock(edit self, passphrase: Passphrase) -> Text {
-  reply = if @find_unlock(passphrase) is some(at) {
-    @unlocks[at].script.play()
-  } else {
-    "status=denied"
-  }
+  number = @passphrases.number_of(passphrase)
+  reply = if edit @unlocks.get(number) is some(script) { script.play() } else { "status=denied" }
 
   @is_locked = not replies.accepts_unlock(reply)
   reply

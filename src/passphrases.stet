@@ -20,6 +20,17 @@ pub fn seal(take text: Text) -> Passphrase {
 
 pub fn are_same(a: Passphrase, b: Passphrase) -> Bool { reveal a == reveal b }
 
+// Numbers the different passphrases from 0, so that other modules can keep something for each.
+pub type Numbering { numbers: Hidden<Map<Text, Int>> }
+
+pub fn Numbering.new() -> Numbering { Numbering { numbers: Hidden(Map<Text, Int>()) } }
+
+pub fn Numbering.number_of(edit self, passphrase: Passphrase) -> Int {
+  edit numbers = reveal @numbers
+  next = numbers.size
+  numbers.get_or_insert(reveal passphrase, next)
+}
+
 // This is the only place where a passphrase leaves the program.
 pub fn send_unlock(connection: net.Conn, header: Str, passphrase: Passphrase) {
   connection.add("{header} UNLOCK {reveal passphrase}\n")
@@ -38,7 +49,11 @@ const fragment_size = 8
 const separators = ascii_set(" \t=")
 
 // The ways that the passphrases may be spelled in a reply, all in lower case.
-type Spellings { whole: Set<Text> = Set(), fragments: Set<List<u8>> = Set() }
+type Spellings { by_size: Map<Int, Set<List<u8>>> = Map(), fragments: Set<List<u8>> = Set() }
+
+spec fn Spellings.has(self, wanted: [u8]) -> Bool {
+  @by_size.get(wanted.size) is some(group) and group.has(wanted)
+}
 
 // Recognizes passphrases in other text. The seal only protects the copy that we send, and an
 // instrument may send one back, as in an error message or a command history.
@@ -54,7 +69,7 @@ pub spec fn appears_in(passphrase: Passphrase, text: Str) -> Bool {
 }
 
 pub spec fn Detector.knows(self, passphrase: Passphrase) -> Bool {
-  any spelling in @revealed().whole { spelling.bytes == lowered_core(passphrase) }
+  @revealed().has(lowered_core(passphrase))
 }
 
 fn Detector.revealed(self) -> read Spellings { reveal @spellings }
@@ -84,7 +99,12 @@ pub fn Detector.add(edit self, passphrase: Passphrase) {
 }
 
 fn Spellings.add(edit self, spelling: Str) {
-  @whole.add(spelling)
+  claim @has(spelling.bytes)
+  claim every other: Passphrase {
+    if (old self).has(lowered_core(other)) { @has(lowered_core(other)) }
+  }
+
+  @by_size.get_or_insert(spelling.size, Set()).add(spelling.bytes)
   for end in fragment_size..=spelling.size {
     @fragments.add(spelling.bytes[end - fragment_size..end])
   }
@@ -112,10 +132,48 @@ fn Detector.count_whole(self, reading: Str) -> Int {
   }
 
   var total = 0
-  for spelling in reveal @spellings.whole {
+  for size, group in reveal @spellings.by_size {
     invariant total >= 0
+    invariant every known: Passphrase {
+      core = lowered_core(known)
+      if @knows(known) and core.size > 0 and reading.contains(core) and not _rest.has(core.size) {
+        total > 0
+      }
+    }
 
-    total += reading.count(spelling)
+    if size > 0 { total += count_any_of(group, size, reading) }
+  }
+
+  total
+}
+
+// Searches for each spelling or looks up each place, whichever is less work, so that neither many
+// passphrases nor a long one is slow.
+fn count_any_of(spellings: Set<List<u8>>, size: Int, text: Str) -> Int {
+  require size > 0
+  claim result >= 0
+  claim every spelling in spellings {
+    if spelling.size == size and text.contains(spelling) { result > 0 }
+  }
+
+  var total = 0
+  if spellings.size <= size {
+    for spelling in spellings {
+      invariant total >= 0
+
+      total += text.count(spelling.utf8() else panic("a spelling is text"))
+    }
+  } else {
+    for start in 0..text.size - size + 1 {
+      invariant total >= 0
+      invariant every spelling in spellings {
+        every earlier in 0..start {
+          if spelling.size == size and appears_at(text, spelling, earlier) { total > 0 }
+        }
+      }
+
+      if spellings.has(text.bytes[start..start + size]) { total += 1 }
+    }
   }
 
   total

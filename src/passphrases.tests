@@ -33,3 +33,10 @@ test "eight bytes of a passphrase are a trace of it, and seven aren't" {
 test "a passphrase that was sent in quotes is found without them" {
   expect detector_of([`"sesame"`]).finds_trace("sesame")
 }
+
+test "each of many PINs is found, and no other number is" (number: u16) {
+  var detector = Detector.new()
+  for pin in 0..100 { detector.add(seal((pin * 601).zero_pad(5))) }
+  expect detector.finds_whole("pin={number.zero_pad(5)}") == (number % 601 == 0 and number < 60_100)
+  expect detector.finds_whole("x{(Int(number) % 100 * 601).zero_pad(5)}y")
+}
