@@ -57,7 +57,7 @@ Options is cli.Cli {
   bus as "--bus HOST:PORT"
 }
 
-// No failure holds any text from a file or the bus, so none can hold a passphrase.
+// No failure holds any text from a file or a reply, so none can hold a passphrase.
 type Failure =
   | unreadable(file: Literal, reason: system.FsError)
   | bad_line(file: Literal, BadLine)
@@ -102,6 +102,16 @@ fn run(options: Options) -> verdict.Outcome {
     }
   }
 
+  claim before Fakes.new(log) {
+    options.fakes is some(file) and any recording.parse(contents) returned parsed {
+      was_read(file, contents) and identical(parsed, log)
+    }
+  }
+
+  claim before TcpBus.connect(address, timeout) {
+    options.bus is some(given) and identical(given, address) and timeout == options.timeout
+  }
+
   claim before verdict.judge(steps, transcript, tolerances) {
     (any replay.run(sent) returned received {
       identical(sent, steps) and identical(received, transcript)
@@ -120,6 +130,13 @@ fn run(options: Options) -> verdict.Outcome {
   claim if succeeds {
     io.write_stdout returned _ and last verdict.judge returned judged and result == judged.outcome()
   }
+
+  // An Error could hold any text, so the only one that's passed on is the connection's own.
+  claim if fails Failure.unreachable(passed_on) {
+    any TcpBus.connect failed e { identical(e, passed_on) }
+  }
+
+  claim if fails and replay.run called { fails Failure.output_lost }
 
   steps = load("the recording", options.recording, parse_session)
   if steps.is_empty() { fail Failure.no_steps }
@@ -155,11 +172,11 @@ fn report_failure(failure: Failure) -> u8 {
 
 fn main() -> u8 {
   // Unless it only printed its usage, the exit code tells how the one replay went.
-  // mismatches.
   claim cli.report called or (result == 0) == (run returned :matched)
   claim cli.report called or (result == 1) == (run returned :mismatched)
   claim cli.report called or (result == 3) == (run returned :stopped)
   claim run.calls.size <= 1
+  claim if result == 2 { replay.run never called }
   claim never uses replay.run except [run]
 
   options = cli.read<Options>("busreplay") catch e { return cli.report(e) }
