@@ -8,6 +8,22 @@
 - **What if a passphrase is one of the report's own words or numbers,** such as `step` or `12`?
   Those are printed as usual, since a gap in a known sentence would give the passphrase away. Only
   text that comes from a file or from the bus is hidden.
+- **Should text values be shown at all, in a session that has a passphrase?** They are, unless a
+  passphrase is recognized in them. After the unlock step, these aren't: hex, base64 or Latin-1, the
+  PIN `0042` as `42`, a piece of under eight bytes, and a part of a passphrase in a recorded field's
+  name. Hiding all text would cover most of that, but the report would lose the values that the spec
+  asks for.
+- **Should a short PIN hide a reading?** With the PIN `0000`, the reading `5.0000` is hidden, and a
+  reader who knows the reading may guess the PIN from that. The alternative is to show a number
+  unless it's exactly the PIN, which prints the PIN's digits now and then.
+- **Can an unlock be written any other way?** `*RST;UNLOCK x` and `UNLOK x` are ordinary commands,
+  so `x` is shown if the instrument repeats it, and nothing waits for the unlock. Refusing `UNLOCK`
+  anywhere in a command would catch the first, but would also refuse `DOOR UNLOCK`.
+- **Which fields are numeric?** Any value that reads as a number and isn't in quotes, so
+  `firmware=1.10` matches `1.1`, and `serial=007` matches `7`. The alternative is to compare a field
+  as text unless it has a tolerance, and then `5.0` wouldn't match `5.00`.
+- **Are `PSU` and `psu` one instrument?** They're two, so a command for `PSU` doesn't wait for the
+  unlock of `psu`. If the bus ignores case, names should be compared without it.
 
 ## Rules that must always hold
 1. My passphrases never appear in the report, on the terminal or in an error, even when an unlock

@@ -53,7 +53,8 @@ there, it stays locked until it gets that passphrase.
 **`--bus HOST:PORT`** uses your own controller or firmware simulator, over plain TCP. That isn't
 encrypted, so keep it on a network that you trust with the passphrases. Each request is one line,
 such as `3 psu MEASURE`. The reply is one line that starts with the same step number and instrument,
-such as `3 psu volts=5.002`. `--timeout 30s` sets how long to wait for it (10s by default).
+with one space after each, such as `3 psu volts=5.002`. Turn the controller's echo off.
+`--timeout 30s` sets how long to wait for a reply (10s by default).
 
 ## Passphrases
 The report never shows a command, and an error never quotes a file. In the reply to an unlock, every
@@ -75,15 +76,17 @@ Nothing but the report and the usage goes to standard output.
 - Only tested: hiding a part of a passphrase, an escaped one, one with other punctuation, one that
   runs across fields, and the reply to an unlock, and that no command is shown.
 - The compiler checks that only src/passphrases.stet can read a parsed passphrase, and that errors
-  are printed only for wrong options or from main's `Failure`, which has no field for a file's or a
-  reply's text.
+  are printed only for wrong options or from main's `Failure`, whose only free text is proved to be
+  the error from connecting to the bus.
 
 **Sending.** Proved: the steps are the recording's lines, in order, with each command and passphrase
 byte for byte. Each is handed to the bus at most once, and only after every earlier step has had its
 reply. Over TCP it's written once, as one line, and a reply is the next line that's read, which has
-to have that step's number and instrument. The replay stops early only if the bus gave no reply, or
-at a command for a locked instrument.
-- Only tested: the built-in fakes, the timeout, and that a good reply over TCP is never called lost.
+to have that step's number and instrument, and can't be the request itself unless that reads as
+fields. The bus is the address that was given, or fakes made from the log that was given. The replay
+stops early only if the bus gave no reply, or at a command for a locked instrument.
+- Only tested: how the built-in fakes answer, the timeout, and that a good reply over TCP is never
+  called lost.
 
 **Unlocking.** Proved: an instrument that the recording unlocks is sent a command only if its latest
 unlock was answered with `status=ok`.
@@ -100,9 +103,9 @@ from 1e-9999 to 1e9999, is read as a number unless it's in quotes.
 differs is found once, in order, with the reply that was seen and each mismatched field once. The
 report starts one line for each mismatch and one for a stop, and its last line is given those
 counts. A replay exits with 0 only if every step was answered and matched and the report was
-written, and with 1 or 3 only as the table above says.
+written, with 1 or 3 only as the table above says, and with 2 only if the replay never began.
 - Only tested: what each line of the report says, which is compared with a model of the whole
   program, and the error messages.
 
 The proofs about reading cover the files and replies that are accepted. That valid ones are
-accepted, and wrong ones refused, is only tested.
+accepted, and wrong ones refused, is only tested. So is that the time keeps pace with the input.
