@@ -159,13 +159,10 @@ fn count_any_of(spellings: Set<List<u8>>, size: Int, text: Str) -> Int {
   var total = 0
   if spellings.size <= size {
     for spelling in spellings {
-      invariant total >= 0
-
       total += text.count(spelling.utf8() else panic("a spelling is text"))
     }
   } else {
     for start in 0..text.size - size + 1 {
-      invariant total >= 0
       invariant every spelling in spellings {
         every earlier in 0..start {
           if spelling.size == size and appears_at(text, spelling, earlier) { total > 0 }
