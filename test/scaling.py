@@ -19,7 +19,8 @@ def replay(steps, mismatches, tolerances=()):
 
     command = [os.environ["PROGRAM"], "session", "tolerances", "--fakes", "fakes"]
     ran = subprocess.run(command, capture_output=True, text=True, timeout=LIMIT_SECONDS)
-    summary = f"FAILED: {len(steps):,} of {len(steps):,} steps answered, {mismatches:,} mismatches\n"
+    total = len(steps)
+    summary = f"FAILED: {total:,} of {total:,} steps answered, {mismatches:,} mismatches\n"
     assert (ran.returncode, ran.stderr) == (1, ""), (ran.returncode, ran.stderr)
     assert ran.stdout.endswith(summary), ran.stdout[-200:]
     return ran.stdout
