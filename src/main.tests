@@ -110,6 +110,55 @@ test "an unlock with a no-break space isn't sent as a command" with scenarios {
   })
 }
 
+const unlock_problem: Str =
+  "an unlock has to be a step of its own: expected UNLOCK in capitals, a space and a passphrase"
+
+test "an unlock inside a longer command isn't sent" with scenarios {
+  command = each("*CLS;UNLOCK tiger-lily-42", "SYST:UNLOCK tiger-lily-42", "DOOR UNLOCK 2")
+  chained = "> psu {command}\n< psu"
+  with_demo(() => {
+    write_file("session", "{chained} status=ok\n> psu OUTPUT ON\n< psu status=ok")
+    write_file(
+      "new",
+      "{chained} status=denied got=tiger-lily-42\n> psu OUTPUT ON\n< psu error=locked",
+    )
+    expect run_command("session limits {each("--fakes new", "--bus 127.0.0.1:5025")}")
+      == refusal("line 1 of the recording: {unlock_problem}")
+  })
+}
+
+test "an unlock inside a longer command is refused in the fakes' log too" with scenarios {
+  history = "> psu HISTORY\n< psu last="
+  with_demo(() => {
+    write_file("session", "{history}none")
+    write_file("new", "> psu SYST:unlock=tiger-lily-42\n< psu status=ok\n{history}tiger-lily-42")
+    expect run_command("session limits --fakes new")
+      == refusal("line 1 of the fakes' log: {unlock_problem}")
+  })
+}
+
+test "commands with no room for a passphrase after UNLOCK are replayed" with scenarios {
+  recorded = """
+    > psu UNLOCK never unlock; ever
+    < psu status=ok
+    > oven DOOR UNLOCK
+    < oven status=ok
+    > dmm SYST:UNLOCK
+    < dmm status=ok
+    > dmm *CLS;UNLOCK:STATE?
+    < dmm state=open
+    > oven AUTO_UNLOCK 1
+    < oven status=ok
+    > oven SHOW UNLOCKED doors
+    < oven count=1
+    """
+  with_demo(() => {
+    write_file("session", recorded)
+    expect run_command("session limits --fakes session")
+      == CommandResult { stdout: "PASSED: 6 of 6 steps answered, 0 mismatches\n" }
+  })
+}
+
 test "a damaged recording never shows its passphrase" (position: u16, new_byte: u8?)
     with scenarios {
   var damaged = copy "> psu UNLOCK zqzxjx\n< psu status=ok\n> psu READ\n< psu volts=1\n".bytes
