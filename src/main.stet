@@ -30,6 +30,9 @@ claim before Page.quote(_, text) {
   }
 }
 
+// Nor can a passphrase escape that rule by going out in an ordinary command, after the name UNLOCK.
+claim before Bus.command(_, _, text) { not recording.has_room_for_passphrase(text) }
+
 // The report is all that's printed, apart from the usage and a Failure.
 claim before io.write_stdout(printed) {
   last report.write returned page and printed == page.text.bytes

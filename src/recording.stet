@@ -31,12 +31,17 @@ spec fn Request.written(self) -> [u8] {
   }
 }
 
+// Whether the name UNLOCK starts here, in any case, and not as a part of a longer name.
+spec fn has_unlock_at(text: [u8], start: Int) -> Bool {
+  0 <= start <= text.size - 6
+    and text[start..start + 6].equals_no_case_ascii("UNLOCK")
+    and (start == 0 or not replies.name_characters.has(text[start - 1]))
+    and (start + 6 == text.size or not replies.name_characters.has(text[start + 6]))
+}
+
 // Whether UNLOCK is the first name in the text, whatever stands before and after it.
 spec fn begins_with_unlock(text: [u8]) -> Bool {
-  text.find_in(replies.name_characters) is some(start)
-    and start + 6 <= text.size
-    and text[start..start + 6].equals_no_case_ascii("UNLOCK")
-    and (start + 6 == text.size or not replies.name_characters.has(text[start + 6]))
+  text.find_in(replies.name_characters) is some(start) and has_unlock_at(text, start)
 }
 
 // A query such as `UNLOCK?` or `UNLOCK:STATE?` has no room for a passphrase.
@@ -45,9 +50,20 @@ spec fn is_bare_query(text: [u8]) -> Bool {
     and every byte in text { replies.name_characters.has(byte) or byte is ':' | '?' }
 }
 
-spec fn Request.is_mistaken_unlock(self) -> Bool {
-  self is :command(text) and begins_with_unlock(text) and not is_bare_query(text)
+// Whether any UNLOCK in the text is followed by more than blanks or the rest of a bare query.
+pub spec fn has_room_for_passphrase(text: [u8]) -> Bool {
+  any start in 0..text.size {
+    has_unlock_at(text, start)
+      and not is_bare_query(text[start + 6..])
+      and any byte in text[start + 6..] { not replies.blanks.has(byte) }
+  }
 }
+
+spec fn may_be_unlock(text: [u8]) -> Bool {
+  has_room_for_passphrase(text) or (begins_with_unlock(text) and not is_bare_query(text))
+}
+
+spec fn Request.is_mistaken_unlock(self) -> Bool { self is :command(text) and may_be_unlock(text) }
 
 spec fn Step.is_written_as(self, request: Line, reply: Line) -> Bool {
   @line == request.number
@@ -114,6 +130,7 @@ fn split(line: Line, arrow: Str) -> (Str, Str)? {
 fn parse_request(sent: Str, number: Int) -> Request {
   claim if succeeds { result.written() == sent.bytes }
   claim if succeeds { not result.is_mistaken_unlock() }
+  claim if fails { sent.trim().is_empty() or may_be_unlock(sent) }
 
   if sent.trim().is_empty() { fail BadLine { number, problem: "this step has no command" } }
   if not resembles_unlock(sent) { return :command(sent) }

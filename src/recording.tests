@@ -48,6 +48,19 @@ test "only a space can stand between UNLOCK and its passphrase" (separator: Char
   expect parse("> psu UNLOCK{separator}sesame\n< psu") fails BadLine { number: 1, .. }
 }
 
+test "no passphrase gets into a command, whatever stands around its UNLOCK" (
+  start: Text,
+  before: Char,
+  after: Char,
+  end: Text,
+) {
+  if replies.is_name("{before}") or replies.is_name("{after}") { return }
+
+  verb = each("UNLOCK", "unLock")
+  sent = "*{start}{before}{verb}{after}open sesame{end}".replace("\n", ";").replace("\r", ";")
+  expect parse("> psu {sent}\n< psu") fails BadLine { number: 1, .. }
+}
+
 test "a command that only mentions an unlock, or asks about one, is accepted" {
   text = each("UNLOCK?", "unlock:state?", "UNLOCKED", "UNLOCK_DOOR 2", "DOOR UNLOCK", "*")
   [step] = parse("> psu {text}\n< psu") else panic("there's one step")
