@@ -16,9 +16,6 @@
 - **Should a short PIN hide a reading?** With the PIN `0000`, the reading `5.0000` is hidden, and a
   reader who knows the reading may guess the PIN from that. The alternative is to show a number
   unless it's exactly the PIN, which prints the PIN's digits now and then.
-- **Can an unlock be written any other way?** `*RST;UNLOCK x` and `UNLOK x` are ordinary commands,
-  so `x` is shown if the instrument repeats it, and nothing waits for the unlock. Refusing `UNLOCK`
-  anywhere in a command would catch the first, but would also refuse `DOOR UNLOCK`.
 - **Which fields are numeric?** Any value that reads as a number and isn't in quotes, so
   `firmware=1.10` matches `1.1`, and `serial=007` matches `7`. The alternative is to compare a field
   as text unless it has a tolerance, and then `5.0` wouldn't match `5.00`.
@@ -33,14 +30,14 @@
 4. A number matches exactly when its difference from the recorded one is within the tolerance that I
    gave for that instrument and field. Text matches only the same text.
 5. Every mismatch is reported, and a replay passes only if every step was answered and matched.
+6. No command with room for a passphrase after the name UNLOCK is ever sent as an ordinary command.
 
 ## Other rules
 - An instrument needs a passphrase if the recording has an `UNLOCK` for it anywhere.
 - A recording is refused if it has no steps, or has a command for an instrument that, going by the
   recorded replies, is still locked. That includes a harmless query before the unlock.
-- A command whose first name is `UNLOCK`, in any case, is refused unless it's a proper unlock. That
-  covers `unlock x`, `UNLOCK=x`, `:UNLOCK x`, a no-break space and a missing passphrase. A bare
-  query, such as `UNLOCK?` or `UNLOCK:STATE?`, is an ordinary command.
+- A bare query ends at its `?`, so `*CLS;UNLOCK?` is refused if even a blank follows it. A blank is a
+  space or a tab, and not a no-break space.
 - A refused unlock locks its instrument, even after an earlier one was accepted. The replay goes on,
   so a recorded retry is sent, and stops at the first command for a locked instrument.
 - A step is never skipped or sent again. A timeout, a lost connection, a line for another step or

@@ -37,6 +37,19 @@ the files, blank lines and lines that start with `#` are skipped.
 - A value is a number if it reads as one, and otherwise text. A value in quotes is always text, and
   may have spaces, `\"` and `\\`.
 
+An unlock has to be a step of its own, in the recording and in the fakes' log. Any other command is
+refused if it has the name `UNLOCK`, in any case, with something after it. So `*CLS;UNLOCK x`,
+`SYST:UNLOCK x`, `unlock=x` and even `DOOR UNLOCK 2` are refused, and nothing is sent.
+
+- Two things may follow the name. One is nothing but blanks, as in `DOOR UNLOCK`. The other is the
+  rest of a bare query, as in `*CLS;UNLOCK:STATE?`: only names, `:` and `?`, up to a `?` that ends
+  the command.
+- If `UNLOCK` is the command's first name, the whole command has to be a bare query. So `UNLOCK?` is
+  an ordinary command, but `*UNLOCK?` and `UNLOCK` alone are refused.
+- A longer name doesn't count, so `AUTO_UNLOCK 1` and `SHOW UNLOCKED doors` are ordinary commands.
+- **A command such as `UNLOK x` can't be recognized, so its `x` isn't protected,** and nothing waits
+  for that unlock. The same goes for `SYST.UNLOCK x` and `UNLOCK:x?`.
+
 ## The tolerance file
 Each line has an instrument, a field and how far its number may drift either way. That's an amount,
 or a percentage of the recorded value. The edge counts as a match, and the arithmetic is exact. A
@@ -68,8 +81,9 @@ hex or base64, that isn't recognized.
 The proofs hold for any files and whatever the bus answers. They don't rule out a crash or a hang.
 
 **Passphrases.** Proved: no name, value or reply that the report quotes has a passphrase from the
-recording or the fakes' log in it, whatever the case of its ASCII letters. A request whose first name
-is `UNLOCK` is never taken for an ordinary command, unless it's a bare query such as `UNLOCK?`.
+recording or the fakes' log in it, whatever the case of its ASCII letters. No ordinary command that's
+sent, or read from either file, has the name `UNLOCK` with anything after it but blanks or the rest
+of a bare query. None has `UNLOCK` as its first name, unless it's a bare query such as `UNLOCK?`.
 Nothing but the report and the usage goes to standard output.
 - The proof is about each quotation by itself, and about whole passphrases. It relies on `quote`
   being the only method in src/pages.stet that takes outside text.

@@ -100,18 +100,18 @@ test "steps can't hide in a comment that ends with CR" with scenarios {
   })
 }
 
+const unlock_problem: Str =
+  "an unlock has to be a step of its own: expected UNLOCK in capitals, a space and a passphrase"
+
 test "an unlock with a no-break space isn't sent as a command" with scenarios {
   unlock = "> psu UNLOCK\u{a0}sesame\n< psu"
   with_demo(() => {
     write_file("session", "{unlock} status=ok\n> psu SET 5\n< psu")
     write_file("new", "{unlock} status=denied got=sesame\n> psu SET 5\n< psu")
     expect run_command("session limits --fakes new")
-      == refusal("line 1 of the recording: expected UNLOCK in capitals, a space and a passphrase")
+      == refusal("line 1 of the recording: {unlock_problem}")
   })
 }
-
-const unlock_problem: Str =
-  "an unlock has to be a step of its own: expected UNLOCK in capitals, a space and a passphrase"
 
 test "an unlock inside a longer command isn't sent" with scenarios {
   command = each("*CLS;UNLOCK tiger-lily-42", "SYST:UNLOCK tiger-lily-42", "DOOR UNLOCK 2")

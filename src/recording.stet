@@ -140,15 +140,40 @@ fn parse_request(sent: Str, number: Int) -> Request {
     return :unlock(passphrases.seal(passphrase))
   }
 
-  fail BadLine { number, problem: "expected UNLOCK in capitals, a space and a passphrase" }
+  fail BadLine {
+    number,
+    problem: "an unlock has to be a step of its own: expected UNLOCK in capitals, a space and a passphrase",
+  }
 }
 
+// The first UNLOCK decides, since any later one is a part of what follows it.
 fn resembles_unlock(sent: [u8]) -> Bool {
-  start = sent.find_in(replies.name_characters) else return false
-  verb = sent[start..sent.skip(start, replies.name_characters)]
-  is_query =
-    sent.ends_with("?") and sent.all(byte => replies.name_characters.has(byte) or byte is ':' | '?')
-  verb.equals_no_case_ascii("UNLOCK") and not is_query
+  claim result == may_be_unlock(sent)
+
+  start = find_unlock(sent) else return false
+  if sent.find_in(replies.name_characters) == start { return not is_query(sent) }
+
+  rest = sent[start + 6..]
+  not rest.all(byte => replies.blanks.has(byte)) and not is_query(rest)
+}
+
+// Returns where the name UNLOCK first starts.
+fn find_unlock(sent: [u8]) -> Int? {
+  claim if result is some(start) { has_unlock_at(sent, start) }
+  claim every earlier in 0..(result else sent.size) { not has_unlock_at(sent, earlier) }
+
+  for start in 0..sent.size {
+    if start > 0 and replies.name_characters.has(sent[start - 1]) { continue }
+
+    name = sent[start..sent.skip(start, replies.name_characters)]
+    if name.equals_no_case_ascii("UNLOCK") { return start }
+  }
+
+  none
+}
+
+fn is_query(text: [u8]) -> Bool {
+  text.ends_with("?") and text.all(byte => replies.name_characters.has(byte) or byte is ':' | '?')
 }
 
 fn parse_reply(line: Line, asked: Str) -> Reply {

@@ -19,12 +19,22 @@ test "a passphrase keeps its spaces, quotes and capitals" {
   expect step.request is :unlock(kept) and passphrases.are_same(kept, passphrases.seal(passphrase))
 }
 
-test "any passphrase or command that fits on a line is accepted" (text: Text) {
+test "any passphrase that fits on a line is accepted" (text: Text) {
   words = text.replace("\n", "").replace("\r", "") + "!"
-  [first, second] =
-    parse("> psu UNLOCK {words}\n< psu\n> psu SET {words}\n< psu") else panic("there are two steps")
-  expect first.request is :unlock(kept) and passphrases.are_same(kept, passphrases.seal(words))
-  expect second.request is :command(sent) and sent == "SET {words}"
+  [step] = parse("> psu UNLOCK {words}\n< psu") else panic("there's one step")
+  expect step.request is :unlock(kept) and passphrases.are_same(kept, passphrases.seal(words))
+}
+
+test "any command that fits on a line is accepted, unless it names UNLOCK" (text: Text) {
+  words = text.replace("\n", "").replace("\r", "") + "!"
+  session = "> psu SET {words}\n< psu"
+  names = words.bytes.split_where(byte => not replies.name_characters.has(byte))
+  if names.any(name => name.equals_no_case_ascii("UNLOCK")) {
+    expect parse(session) fails BadLine { number: 1, .. }
+  } else {
+    [step] = parse(session) else panic("there's one step")
+    expect step.request is :command(sent) and sent == "SET {words}"
+  }
 }
 
 test "a wrong request is refused" {
@@ -38,6 +48,16 @@ test "a wrong request is refused" {
     "> psu UNLOCK  ",
     "> psu unlock x",
     "> psu UNLOCK\tx",
+    "> psu :UNLOCK",
+    "> psu *UNLOCK?",
+    "> psu SET UNLOCK!",
+    "> psu DOOR UNLOCK UNLOCK",
+    "> psu DOOR UNLOCK\u{a0}",
+    "> psu *CLS;UNLOCK x?",
+    "> psu *CLS;UNLOCK? ",
+    "> psu *CLS;UNLOCK?;*RST",
+    "> psu *CLS;UNLOCK:x",
+    "> psu UNLOCKED;UNLOCK x",
   )
   expect parse("{command}{line}\n< psu\n") fails BadLine { number: 3, .. }
 }
@@ -62,7 +82,18 @@ test "no passphrase gets into a command, whatever stands around its UNLOCK" (
 }
 
 test "a command that only mentions an unlock, or asks about one, is accepted" {
-  text = each("UNLOCK?", "unlock:state?", "UNLOCKED", "UNLOCK_DOOR 2", "DOOR UNLOCK", "*")
+  text = each(
+    "UNLOCK?",
+    "unlock:state?",
+    "UNLOCKED",
+    "UNLOCK_DOOR 2",
+    "DOOR UNLOCK",
+    "DOOR UNLOCK \t",
+    "*CLS; UNLOCK?",
+    "*CLS;UNLOCK:DOOR:UNLOCK?",
+    "SYST.UNLOCK 2",
+    "*",
+  )
   [step] = parse("> psu {text}\n< psu") else panic("there's one step")
   expect step.request is :command(sent) and sent == text
 }

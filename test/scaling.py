@@ -50,6 +50,9 @@ replay(steps, COUNT, [(f"dmm{n}", "ohms") for n in range(COUNT)])
 # Many different commands.
 replay([("psu", f"SET {n}", "volts=1", "volts=2") for n in range(COUNT)], COUNT)
 
+# A long command that has the name UNLOCK again and again.
+replay([("psu", "*CLS;" + "UNLOCK:" * 10 * COUNT + "STATE?", "volts=1", "volts=2")] * 2, 2)
+
 # One reply with many fields, each with its own tolerance.
 recorded, seen = (" ".join(f"f{n}={value}" for n in range(COUNT)) for value in (1, 2))
 steps = [unlock("scope", "open sesame"), ("scope", "READ", recorded, seen)]
