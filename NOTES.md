@@ -1,27 +1,5 @@
 # Notes
 
-## Open questions
-- **Where do the fake instruments come from?** The spec names only a recording and a tolerance file,
-  but fakes made from the recording would always agree with it. So the user has to name them too:
-  a log for the built-in fakes to answer from, or the address of a controller or a firmware
-  simulator.
-- **What if a passphrase is one of the report's own words or numbers,** such as `step` or `12`?
-  Those are printed as usual, since a gap in a known sentence would give the passphrase away. Only
-  text that comes from a file or from the bus is hidden.
-- **Should text values be shown at all, in a session that has a passphrase?** They are, unless a
-  passphrase is recognized in them. After the unlock step, these aren't: hex, base64 or Latin-1, the
-  PIN `0042` as `42`, a piece of under eight bytes, and a part of a passphrase in a recorded field's
-  name. Hiding all text would cover most of that, but the report would lose the values that the spec
-  asks for.
-- **Should a short PIN hide a reading?** With the PIN `0000`, the reading `5.0000` is hidden, and a
-  reader who knows the reading may guess the PIN from that. The alternative is to show a number
-  unless it's exactly the PIN, which prints the PIN's digits now and then.
-- **Which fields are numeric?** Any value that reads as a number and isn't in quotes, so
-  `firmware=1.10` matches `1.1`, and `serial=007` matches `7`. The alternative is to compare a field
-  as text unless it has a tolerance, and then `5.0` wouldn't match `5.00`.
-- **Are `PSU` and `psu` one instrument?** They're two, so a command for `PSU` doesn't wait for the
-  unlock of `psu`. If the bus ignores case, names should be compared without it.
-
 ## Rules that must always hold
 1. My passphrases never appear in the report, on the terminal or in an error, even when an unlock
    fails or an instrument repeats one.
@@ -31,8 +9,14 @@
    gave for that instrument and field. Text matches only the same text.
 5. Every mismatch is reported, and a replay passes only if every step was answered and matched.
 6. No command with room for a passphrase after the name UNLOCK is ever sent as an ordinary command.
+7. A field that I mark as `text` matches only the same text, with or without quotes. The mark changes
+   nothing for any other field or instrument.
 
 ## Other rules
+- The user names the fakes, by `--fakes` or `--bus`. They're never made from the recording unasked,
+  since those would always agree with it.
+- Names keep their case. `PSU` and `psu` are two instruments, so a command for one doesn't wait for
+  the other's unlock.
 - An instrument needs a passphrase if the recording has an `UNLOCK` for it anywhere.
 - A recording is refused if it has no steps, or has a command for an instrument that, going by the
   recorded replies, is still locked. That includes a harmless query before the unlock.
@@ -49,11 +33,17 @@
 - The order of fields doesn't matter. A number never matches text, and a tolerance has no effect on
   text.
 - A percentage allows no drift from a recorded 0.
-- A field can have only one tolerance. One for a field that isn't in the recording is ignored, so
-  that recordings can share a file.
+- A field can have only one tolerance, and a `text` line counts as that one. One for a field that
+  isn't in the recording is ignored, so that recordings can share a file.
+- A mismatch in a field that's marked as `text` is reported as for any text, with no `within`.
 - A number has at most 5,000 digits, and its last digit's place is from 1e-9999 to 1e9999. Anything
   beyond that is compared as text.
 - Passphrases in the fakes' log are hidden too.
+- The report's own words and numbers are never hidden, even if a passphrase is `step` or `12`, since
+  a gap in a known sentence would give it away. Only text from a file or the bus is hidden.
+- After the unlock step, a text value is shown unless a passphrase is recognized in it.
+- A short PIN may hide a reading, as `0000` hides `5.0000`. A hidden reading costs less than a
+  printed PIN.
 - An instrument's name, a recorded field's name or a tolerance is hidden if it contains a whole
   passphrase. If a passphrase, or eight bytes in a row of one, runs across a reply's names and
   values, or across just its values or just its names, all of them are hidden.

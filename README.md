@@ -74,8 +74,14 @@ The report never shows a command, and an error never quotes a file. In the reply
 value but `ok` and `denied` is shown as `<hidden>`. So is any other value that has a passphrase in
 it, or eight bytes in a row of one, whatever its case and whatever stands between its words. So
 `open sesame` is also found in `Open_Sesame`, `open%20sesame` and `arg1=open arg2=sesame`. Hidden
-values are still compared. If a reply to a later step has a passphrase in another encoding, such as
-hex or base64, that isn't recognized.
+values are still compared.
+
+After the unlock step, a value is shown unless a passphrase is recognized in it. These forms aren't
+recognized:
+- Another encoding, such as hex, base64 or Latin-1.
+- A PIN that comes back as a number that's written differently, such as `42` for `0042`.
+- A piece of a passphrase of under eight bytes.
+- A part of a passphrase in an instrument's name, a recorded field's name or a tolerance.
 
 ## What's proved, and what's tested
 The proofs hold for any files and whatever the bus answers. They don't rule out a crash or a hang.
