@@ -9,8 +9,8 @@
    gave for that instrument and field. Text matches only the same text.
 5. Every mismatch is reported, and a replay passes only if every step was answered and matched.
 6. No command with room for a passphrase after the name UNLOCK is ever sent as an ordinary command.
-7. A field that I mark as `text` matches only the same text, with or without quotes. The mark changes
-   nothing for any other field or instrument.
+7. A field that I mark as `text` matches only the same text, with or without quotes. The mark
+   changes nothing for any other field or instrument.
 
 ## Other rules
 - The user names the fakes, by `--fakes` or `--bus`. They're never made from the recording unasked,
@@ -20,8 +20,8 @@
 - An instrument needs a passphrase if the recording has an `UNLOCK` for it anywhere.
 - A recording is refused if it has no steps, or has a command for an instrument that, going by the
   recorded replies, is still locked. That includes a harmless query before the unlock.
-- A bare query ends at its `?`, so `*CLS;UNLOCK?` is refused if even a blank follows it. A blank is a
-  space or a tab, and not a no-break space.
+- A bare query ends at its `?`, so `*CLS;UNLOCK?` is refused if even a blank follows it. A blank is
+  a space or a tab, and not a no-break space.
 - A refused unlock locks its instrument, even after an earlier one was accepted. The replay goes on,
   so a recorded retry is sent, and stops at the first command for a locked instrument.
 - A step is never skipped or sent again. A timeout, a lost connection, a line for another step or

@@ -35,7 +35,7 @@ the files, blank lines and lines that start with `#` are skipped.
 - A reply is any number of `name=value` fields. Names of fields and instruments are made of ASCII
   letters, digits, `_`, `-` and `.`.
 - A value is a number if it reads as one, and otherwise text. A value in quotes is always text, and
-  may have spaces, `\"` and `\\`.
+  may have spaces, `\"` and `\\`. The tolerance file can mark a field as text too.
 
 An unlock has to be a step of its own, in the recording and in the fakes' log. Any other command is
 refused if it has the name `UNLOCK`, in any case, with something after it. So `*CLS;UNLOCK x`,
@@ -57,6 +57,13 @@ number with no tolerance has to have the same value.
 
     psu volts 0.01
     dmm ohms  0.5%
+    psu firmware text
+
+The word `text`, in lower case, in place of the amount makes that field of that instrument text,
+with or without quotes. Then `1.10` matches `1.10` and `"1.10"`, but not `1.1` or `1.100`.
+
+**Mark versions and serial numbers as `text`.** Without that line, an unquoted value that reads as a
+number is a number, so `firmware=1.10` matches `1.1`, and `serial=007` matches `7`.
 
 ## The instruments
 **`--fakes LOG`** uses built-in fakes. LOG is written like a recording, and says what they answer. A
@@ -114,9 +121,11 @@ unlock was answered with `status=ok`.
 
 **Matching.** Proved: two numbers match exactly when they're within the tolerance that the file
 gives for that instrument and field, or equal if it gives none. Text matches only the same text, and
-a missing or extra field is a mismatch. Reading a reply leaves out nothing but blanks. A number has
-the value that was written, and any decimal of up to 5,000 characters, with its last digit's place
-from 1e-9999 to 1e9999, is read as a number unless it's in quotes.
+a missing or extra field is a mismatch. A field is compared as text if the file marks it so, and two
+of its unquoted values then match only if they're written the same. Reading a reply leaves out
+nothing but blanks. A number has the value that was written, and any decimal of up to 5,000
+characters, with its last digit's place from 1e-9999 to 1e9999, is read as a number unless it's in
+quotes or marked as text.
 - Only tested: where a reply is divided into fields, and which text a value in quotes stands for.
 
 **The verdict.** Proved: the replies that are judged are exactly those that came. Each step that

@@ -172,6 +172,82 @@ test "a damaged recording never shows its passphrase" (position: u16, new_byte: 
   })
 }
 
+fn replay_on_fakes(recorded: Str, limits: Str, log: Str) -> CommandResult {
+  files: [(Str, [u8])] = [("session", recorded), ("limits", limits), ("log", log)]
+  var ran = CommandResult {}
+  scenarios.run(main, autostart: false, files: files, () => {
+    ran = run_command("session limits --fakes log")
+  })
+
+  ran
+}
+
+test "the wrong firmware fails if its fields are marked as text" with scenarios {
+  stdout = """
+    step 1 (line 1), psu: firmware: expected 1.10, saw 1.1
+    step 1 (line 1), psu: serial: expected 007, saw 7
+    step 1 (line 1), psu: build: expected 0e42, saw 0e77
+    FAILED: 1 of 1 step answered, 3 mismatches
+
+    """
+  expect replay_on_fakes(
+    "> psu IDENTIFY\n< psu firmware=1.10 serial=007 build=0e42 volts=5.0",
+    "psu firmware text\npsu serial text\npsu build text",
+    "> psu IDENTIFY\n< psu firmware=1.1 serial=7 build=0e77 volts=5.00",
+  ) == CommandResult { exit_code: 1, stdout }
+}
+
+test "a marked field may gain or lose its quotes, but can't be missing or extra" with scenarios {
+  recorded = """
+    > psu IDENTIFY
+    < psu firmware=1.10 serial="007"
+    > dmm IDENTIFY
+    < dmm firmware=1.10
+    > psu VERSION
+    < psu firmware=1.10
+    """
+  log = """
+    > psu IDENTIFY
+    < psu firmware="1.10" serial=007
+    > dmm IDENTIFY
+    < dmm firmware=1.1
+    > psu VERSION
+    < psu serial=007
+    """
+  stdout = """
+    step 3 (line 5), psu: firmware: expected 1.10, saw <no such field>
+    step 3 (line 5), psu: serial: expected <no such field>, saw 007
+    FAILED: 3 of 3 steps answered, 2 mismatches
+
+    """
+  expect replay_on_fakes(recorded, "psu firmware text\npsu serial text", log)
+    == CommandResult { exit_code: 1, stdout }
+}
+
+test "a marked field can't have a second line" with scenarios {
+  recorded = "> psu IDENTIFY\n< psu firmware=1.10"
+  expect replay_on_fakes(
+    recorded,
+    "psu firmware text\npsu firmware {each("0.1", "text")}",
+    recorded,
+  ) == refusal("line 2 of the tolerance file: this field already has a tolerance")
+}
+
+test "a PIN in a marked field is hidden" with scenarios {
+  start = "> psu UNLOCK 4711\n< psu status=ok\n> psu HISTORY\n< psu"
+  stdout = """
+    step 2 (line 3), psu: last: expected <hidden>, saw <hidden>
+    step 2 (line 3), psu: count: expected 01, saw 1
+    FAILED: 2 of 2 steps answered, 2 mismatches
+
+    """
+  expect replay_on_fakes(
+    "{start} last=4711 count=01",
+    "psu last text\npsu count text",
+    "{start} last=04711 count=1",
+  ) == CommandResult { exit_code: 1, stdout }
+}
+
 test "a report that can't be written isn't a pass" with scenarios {
   with_demo(() => {
     process = start_command("session limits --fakes session")
@@ -362,17 +438,20 @@ test "a malformed reply is one mismatch, and the replay goes on" with scenarios 
 
 type Device = psu | dmm
 type Volts = Int where 8 <= it <= 12
-type Reading = absent | volts(Volts) | word(is_capital: Bool) | echo
+type Form = plain | padded | quoted
+type Reading = absent | volts(Volts, Form) | word(is_capital: Bool) | echo
 data Field { recorded: Reading, seen: Reading }
 type Action = unlock(is_accepted: Bool) | read_fields(Field, Field)
 type Actions = List<(Device, Action)> where 1 <= it.size <= 6
 
-const model_tolerances: Str = "psu a 1\ndmm a 20%\ndmm unused 100\nscope b 100"
+const model_tolerances: Str = "psu a 1\ndmm a 20%\ndmm unused 100\nscope b 100\npsu b text"
 
 fn spell(reading: Reading) -> Text? {
   match reading {
     :absent => none
-    :volts(volts) => "{volts}"
+    :volts(volts, :plain) => "{volts}"
+    :volts(volts, :padded) => "0{volts}"
+    :volts(volts, :quoted) => "\"{volts}\""
     :word(is_capital) => if is_capital { "CV" } else { "cv" }
     :echo => "sesame"
   }
@@ -407,10 +486,19 @@ fn model_files(actions: [(Device, Action)]) -> (Text, Text) {
 
 fn model_mismatch(device: Device, name: Str, field: Field) -> Text? {
   var within = ""
-  if name == "a" and field.recorded is :volts(recorded) {
-    (limit, written) = if device is :psu { (100, "1") } else { (20 * recorded, "20%") }
-    if field.seen is :volts(seen) and 100 * (seen - recorded).abs() <= limit { return none }
-    within = " within {written}"
+  if device is :psu and name == "b" {
+    texts = [field.recorded, field.seen].map(reading => spell(reading)?.replace(`"`, ""))
+    if texts[0] == texts[1] { return none }
+  } else if field.recorded is :volts(recorded, :plain | :padded) {
+    var limit = 0
+    if name == "a" {
+      limit = if device is :psu { 100 } else { 20 * recorded }
+      within = if device is :psu { " within 1" } else { " within 20%" }
+    }
+
+    if field.seen is :volts(seen, :plain | :padded) and 100 * (seen - recorded).abs() <= limit {
+      return none
+    }
   }
 
   if field.recorded == field.seen { return none }
@@ -469,8 +557,5 @@ test "the report and the exit code agree with a model" (drawn: Actions) with sce
 
   actions.extend(drawn)
   (recording, log) = model_files(actions)
-  files: [(Str, [u8])] = [("session", recording), ("log", log), ("limits", model_tolerances)]
-  scenarios.run(main, autostart: false, files: files, () => {
-    expect run_command("session limits --fakes log") == model_result(actions)
-  })
+  expect replay_on_fakes(recording, model_tolerances, log) == model_result(actions)
 }

@@ -1,43 +1,57 @@
 // Decides which fields of a reply don't match the recording.
 import ./numbers { Number }
-import ./replies { Meaning, Reply }
+import ./replies { Reply, Value }
 import ./tolerances { Entry, Tolerances }
 
 spec fn is_close_enough(recorded: Number, seen: Number, entry: read Entry?) -> Bool {
-  if entry is some(given) {
-    given.tolerance.covers(recorded, seen)
+  if entry?.rule is some(:within(tolerance)) {
+    tolerance.covers(recorded, seen)
   } else {
     seen.exact() == recorded.exact()
   }
 }
 
-spec fn agrees(recorded: Meaning, seen: Meaning, entry: read Entry?) -> Bool {
-  match recorded {
-    :number(wanted) => seen is :number(got) and is_close_enough(wanted, got, entry)
-    :text(wanted) => seen is :text(got) and got == wanted
+spec fn agrees(recorded: Value, seen: Value, entry: read Entry?) -> Bool {
+  if entry?.rule is some(:as_text) { return seen.as_text() == recorded.as_text() }
+
+  match recorded.meaning {
+    :number(wanted) => seen.meaning is :number(got) and is_close_enough(wanted, got, entry)
+    :text(wanted) => seen.meaning is :text(got) and got == wanted
   }
 }
 
 pub spec fn field_agrees(name: Str, recorded: Reply, seen: Reply, entry: read Entry?) -> Bool {
   match (recorded.fields.get(name), seen.fields.get(name)) {
-    (some(wanted), some(got)) => agrees(wanted.meaning, got.meaning, entry)
+    (some(wanted), some(got)) => agrees(wanted, got, entry)
     (none, none) => true
     else => false
   }
 }
 
-fn matches(recorded: Meaning, seen: Meaning, entry: read Entry?) -> Bool {
+fn matches(recorded: Value, seen: Value, entry: read Entry?) -> Bool {
   claim result == agrees(recorded, seen, entry)
 
-  if recorded is :number(wanted) and seen is :number(got) {
-    return if entry is some(given) {
-      given.tolerance.allows(wanted, got)
+  // However close they are as numbers, two bare values that are marked as text have to be the same.
+  claim if result
+      and entry?.rule is some(:as_text)
+      and recorded.is_as_written()
+      and seen.is_as_written() {
+    recorded.written == seen.written
+      or recorded.written.starts_with(`"`)
+      or seen.written.starts_with(`"`)
+  }
+
+  if entry?.rule is some(:as_text) { return recorded.as_text() == seen.as_text() }
+
+  if recorded.meaning is :number(wanted) and seen.meaning is :number(got) {
+    return if entry?.rule is some(:within(tolerance)) {
+      tolerance.allows(wanted, got)
     } else {
       wanted.equals(got)
     }
   }
 
-  recorded == seen
+  recorded.meaning == seen.meaning
 }
 
 fn field_matches(name: Str, recorded: Reply, seen: Reply, entry: read Entry?) -> Bool {
@@ -45,7 +59,7 @@ fn field_matches(name: Str, recorded: Reply, seen: Reply, entry: read Entry?) ->
 
   wanted = recorded.fields.get(name) else return not seen.fields.has(name)
   got = seen.fields.get(name) else return false
-  matches(wanted.meaning, got.meaning, entry)
+  matches(wanted, got, entry)
 }
 
 // Returns the recorded fields that are wrong or missing, and then the ones that weren't recorded.

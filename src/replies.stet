@@ -19,13 +19,21 @@ pub fn is_name(text: Str) -> Bool {
 }
 
 // Which text a value in quotes stands for is left to the tests.
-spec fn Value.is_as_written(self) -> Bool {
+pub spec fn Value.is_as_written(self) -> Bool {
   if @written.starts_with(`"`) {
     @meaning is :text(_)
   } else if Number.parse(@written) is some(number) {
     @meaning == :number(number)
   } else {
     @meaning == :text(@written)
+  }
+}
+
+// Returns the text that a value has without its quotes, even if it reads as a number.
+pub fn Value.as_text(self) -> Str {
+  match @meaning {
+    :number(_) => @written
+    :text(text) => text
   }
 }
 

@@ -138,7 +138,8 @@ fn write_fields(
     page.say(": expected ")
     show_field(edit page, recorded, is_recorded_unsafe, step, detector)
     if recorded?.meaning is some(:number(_))
-        and tolerances.find(step.instrument, name) is some(entry) {
+        and tolerances.find(step.instrument, name) is some(entry)
+        and entry.rule is :within(_) {
       page.say(" within ")
       show_name(edit page, entry.written, detector)
     }

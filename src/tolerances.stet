@@ -1,9 +1,13 @@
-// The tolerance file, whose lines are like `psu volts 0.01` or `dmm ohms 0.5%`.
+// The tolerance file, whose lines are like `psu volts 0.01`, `dmm ohms 0.5%` or `psu serial text`.
 import ./lines { BadLine, Line }
 import ./numbers { Number, Tolerance }
 import ./replies
 
-pub data Entry { written: Text, tolerance: Tolerance }
+pub type Rule =
+  | within(Tolerance)
+  | as_text  // The field is text, even where it reads as a number.
+
+pub data Entry { written: Text, rule: Rule }
 pub type Tolerances { by_instrument: Map<Text, Map<Text, Entry>> }
 
 spec fn says(line: Line, instrument: Str, field: Str, entry: Entry) -> Bool {
@@ -14,9 +18,11 @@ spec fn says(line: Line, instrument: Str, field: Str, entry: Entry) -> Bool {
 }
 
 spec fn Entry.is_as_written(self) -> Bool {
-  match @tolerance {
-    :percent(share) => @written.strip_suffix("%") is some(digits) and Number.parse(digits) == share
-    :absolute(amount) => Number.parse(@written) == amount
+  match @rule {
+    :within(:percent(share)) =>
+      @written.strip_suffix("%") is some(digits) and Number.parse(digits) == share
+    :within(:absolute(amount)) => Number.parse(@written) == amount
+    :as_text => @written == "text"
   }
 }
 
@@ -48,24 +54,28 @@ pub fn Tolerances.parse(file: [u8]) -> Tolerances {
       fail BadLine { number, problem: "a name may only have letters, digits and _ - ." }
     }
 
-    tolerance = parse_tolerance(written)
-      else fail BadLine { number, problem: "a tolerance is 0 or more, as in 0.01 or 0.5%" }
+    rule = parse_rule(written) else fail BadLine {
+      number,
+      problem: "a tolerance is 0 or more, as in 0.01 or 0.5%, or the word text",
+    }
 
     edit by_field = by_instrument.get_or_insert(instrument, Map())
     if by_field.has(field) {
       fail BadLine { number, problem: "this field already has a tolerance" }
     }
 
-    by_field[field] = Entry { written, tolerance }
+    by_field[field] = Entry { written, rule }
   }
 
   Tolerances { by_instrument }
 }
 
-fn parse_tolerance(written: Str) -> Tolerance? {
+fn parse_rule(written: Str) -> Rule? {
+  if written == "text" { return :as_text }
+
   amount = try Number.parse(written.trim_suffix("%"))
   if amount.is_negative() { return none }
-  if written.ends_with("%") { :percent(amount) } else { :absolute(amount) }
+  :within(if written.ends_with("%") { :percent(amount) } else { :absolute(amount) })
 }
 
 pub fn Tolerances.find(self, instrument: Str, field: Str) -> read Entry? {
@@ -77,9 +87,10 @@ pub fn Tolerances.find(self, instrument: Str, field: Str) -> read Entry? {
 }
 
 test "each instrument and field has its own tolerance" {
-  tolerances = Tolerances.parse("# bench 2\npsu volts 0.01\n\ndmm\tvolts   0.5%\n")
-  expect tolerances.find("psu", "volts")?.tolerance == :absolute(try Number.parse("0.01"))
-  expect tolerances.find("dmm", "volts")?.tolerance == :percent(try Number.parse("0.5"))
+  tolerances = Tolerances.parse("# bench 2\npsu volts 0.01\n\ndmm\tvolts   0.5%\npsu id text")
+  expect tolerances.find("psu", "volts")?.rule == :within(:absolute(try Number.parse("0.01")))
+  expect tolerances.find("dmm", "volts")?.rule == :within(:percent(try Number.parse("0.5")))
+  expect tolerances.find("psu", "id")?.rule == :as_text
   expect tolerances.find("psu", "amps") is none
   expect tolerances.find("volts", "psu") is none
 }
@@ -93,6 +104,10 @@ test "a wrong line is refused" {
     "psu amps %",
     "psu * 1",
     "psu volts 1%",
+    "psu volts text",
+    "psu amps TEXT",
+    "psu amps text%",
+    "psu amps text 1",
   )
   expect Tolerances.parse("psu volts 1\n{line}") fails BadLine { number: 2, .. }
 }
