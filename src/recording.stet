@@ -162,7 +162,8 @@ fn find_unlock(sent: [u8]) -> Int? {
   claim if result is some(start) { has_unlock_at(sent, start) }
   claim every earlier in 0..(result else sent.size) { not has_unlock_at(sent, earlier) }
 
-  for start in 0..sent.size {
+  for start, byte in sent {
+    if byte is not 'U' | 'u' { continue }
     if start > 0 and replies.name_characters.has(sent[start - 1]) { continue }
 
     name = sent[start..sent.skip(start, replies.name_characters)]
