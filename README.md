@@ -94,8 +94,8 @@ recognized:
 The proofs hold for any files and whatever the bus answers. They don't rule out a crash or a hang.
 
 **Passphrases.** Proved: no name, value or reply that the report quotes has a passphrase from the
-recording or the fakes' log in it, whatever the case of its ASCII letters. No ordinary command that's
-sent, or read from either file, has the name `UNLOCK` with anything after it but blanks or the rest
+recording or the fakes' log in it, whatever the case of its ASCII letters. No ordinary command,
+sent or read from either file, has the name `UNLOCK` with anything after it but blanks or the rest
 of a bare query. None has `UNLOCK` as its first name, unless it's a bare query such as `UNLOCK?`.
 Nothing but the report and the usage goes to standard output.
 - The proof is about each quotation by itself, and about whole passphrases. It relies on `quote`
