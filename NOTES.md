@@ -1,16 +1,26 @@
 # Notes
 
+## Open questions
+- Should a missing field lose its `within` even if its line is numeric? The ticket says "no
+  `within`" among the rules for `ignore`, so only an ignored field is reported that way. One with a
+  numeric line still gets `expected 5 within 0.1, saw <no such field>`.
+
 ## Rules that must always hold
 1. My passphrases never appear in the report, on the terminal or in an error, even when an unlock
    fails or an instrument repeats one.
 2. My steps are sent in order, each once, and only after the reply to the step before has arrived.
 3. An instrument that needs a passphrase is never sent a command before it has accepted its unlock.
-4. A number matches exactly when its difference from the recorded one is within the tolerance that I
-   gave for that instrument and field. Text matches only the same text.
+4. A number, or a point of a trace, matches exactly when its difference from the recorded one is
+   within the tolerance of its field's line, edge included. Other text matches only the same text,
+   unless it's ignored.
 5. Every mismatch is reported, and a replay passes only if every step was answered and matched.
 6. No command with room for a passphrase after the name UNLOCK is ever sent as an ordinary command.
 7. A field that I mark as `text` matches only the same text, with or without quotes. The mark
-   changes nothing for any other field or instrument.
+   changes nothing for a field that its line doesn't decide.
+8. Each field is judged by its one most specific line, whatever the order of the file: the first
+   that exists of `psu volts`, `* volts`, `psu *` and `* *`.
+9. Every difference that `ignore` accepts is counted. It never accepts a missing field, a malformed
+   reply or a changed `status` for an unlock.
 
 ## Other rules
 - The user names the fakes, by `--fakes` or `--bus`. They're never made from the recording unasked,
@@ -30,11 +40,16 @@
   itself reads as fields, such as `volts=5`, that counts as its reply.
 - Any other reply that has the right step and instrument but malformed fields counts as one
   mismatch, and the replay goes on.
-- The order of fields doesn't matter. A number never matches text, and a tolerance has no effect on
-  text.
-- A percentage allows no drift from a recorded 0.
-- A field can have only one tolerance, and a `text` line counts as that one. One for a field that
-  isn't in the recording is ignored, so that recordings can share a file.
+- The order of fields doesn't matter. A number never matches text, and a numeric tolerance has no
+  effect on text that isn't a trace.
+- A percentage alone allows no drift from a recorded 0.
+- Each number of a sum may be written as any other tolerance may, so `1e+1%++2` is `1e+1% + +2`.
+- A pair of an instrument and a field can have only one line, of whatever kind. A line that decides
+  no field of the replay has no effect, so that recordings can share a file.
+- If `ignore` decides the `status` of an unlock, no less specific line takes its place, and the
+  status is compared as with an empty tolerance file.
+- The two traces of a mismatch are hidden separately. How many points they have, how many are out of
+  tolerance and where the first is are the report's own numbers, and are shown even then.
 - A mismatch in a field that's marked as `text` is reported as for any text, with no `within`.
 - A number has at most 5,000 digits, and its last digit's place is from 1e-9999 to 1e9999. Anything
   beyond that is compared as text.
