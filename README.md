@@ -53,9 +53,10 @@ refused if it has the name `UNLOCK`, in any case, with something after it. So `*
 ## The tolerance file
 Each line has an instrument, a field and how far its number may drift either way. That's an amount,
 or a percentage of the recorded value. The edge counts as a match, and the arithmetic is exact. A
-number with no tolerance has to have the same value.
+number with no tolerance has to have the same value. In this file alone, `#` after a blank starts a
+comment.
 
-    psu volts 0.01
+    psu volts 0.01   # from the datasheet
     dmm ohms  0.5%
     psu firmware text
 

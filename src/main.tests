@@ -248,6 +248,20 @@ test "a PIN in a marked field is hidden" with scenarios {
   ) == CommandResult { exit_code: 1, stdout }
 }
 
+test "only the tolerance file has comments at the end of a line" with scenarios {
+  stdout = """
+    step 1 (line 1), psu: volts: expected 5 within 0.1, saw 6
+    step 1 (line 1), psu: slot: expected "a #1", saw "a #2"
+    FAILED: 1 of 1 step answered, 2 mismatches
+
+    """
+  expect replay_on_fakes(
+    "> psu READ #1\n< psu volts=5 slot=\"a #1\"",
+    "psu volts 0.1  # from the datasheet",
+    "> psu READ #2\n< psu\n> psu READ #1\n< psu volts=6 slot=\"a #2\"",
+  ) == CommandResult { exit_code: 1, stdout }
+}
+
 test "a report that can't be written isn't a pass" with scenarios {
   with_demo(() => {
     process = start_command("session limits --fakes session")

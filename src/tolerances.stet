@@ -10,8 +10,24 @@ pub type Rule =
 pub data Entry { written: Text, rule: Rule }
 pub type Tolerances { by_instrument: Map<Text, Map<Text, Entry>> }
 
+spec fn starts_comment(line: [u8], at: Int) -> Bool {
+  0 < at < line.size and line[at] == '#' and replies.blanks.has(line[at - 1])
+}
+
+fn without_comment(line: Str) -> Str {
+  claim line.starts_with(result)
+  claim result.size == line.size or starts_comment(line, result.size)
+  claim every at in 0..result.size { not starts_comment(line, at) }
+
+  for at in 1..line.size {
+    if line[at] == '#' and replies.blanks.has(line[at - 1]) { return line[..at] }
+  }
+
+  line
+}
+
 spec fn says(line: Line, instrument: Str, field: Str, entry: Entry) -> Bool {
-  line.text.word_list() is [first, second, third]
+  without_comment(line.text).word_list() is [first, second, third]
     and first == instrument.bytes
     and second == field.bytes
     and third == entry.written.bytes
@@ -47,7 +63,7 @@ pub fn Tolerances.parse(file: [u8]) -> Tolerances {
   var by_instrument = Map<Text, Map<Text, Entry>>()
   for line in lines.significant(file) {
     number = line.number
-    [instrument, field, written] = line.text.words().list()
+    [instrument, field, written] = without_comment(line.text).words().list()
       else fail BadLine { number, problem: "expected an instrument, a field and a tolerance" }
 
     if not replies.is_name(instrument) or not replies.is_name(field) {
@@ -95,6 +111,11 @@ test "each instrument and field has its own tolerance" {
   expect tolerances.find("volts", "psu") is none
 }
 
+test "a # after a blank starts a comment" {
+  comment = each(" # from the datasheet", "\t#new", "   #", " # 2 # 3")
+  expect Tolerances.parse("psu volts 1{comment}") == Tolerances.parse("psu volts 1")
+}
+
 test "a wrong line is refused" {
   line = each(
     "psu amps",
@@ -108,6 +129,9 @@ test "a wrong line is refused" {
     "psu amps TEXT",
     "psu amps text%",
     "psu amps text 1",
+    "psu amps 1# no blank",
+    "psu amps 1\u{a0}# no blank",
+    "psu amps # 1",
   )
   expect Tolerances.parse("psu volts 1\n{line}") fails BadLine { number: 2, .. }
 }
