@@ -66,6 +66,15 @@ with or without quotes. Then `1.10` matches `1.10` and `"1.10"`, but not `1.1` o
 **Mark versions and serial numbers as `text`.** Without that line, an unquoted value that reads as a
 number is a number, so `firmware=1.10` matches `1.1`, and `serial=007` matches `7`.
 
+### Defaults
+`*` may stand for the instrument, the field or both, with any kind of tolerance. One line alone
+decides a field, whatever the order of the file: the first that exists of `psu volts`, `* volts`,
+`psu *` and `* *`. The same pair twice is refused, and so is a pattern such as `ch*`.
+
+**A numeric default also loosens error codes and unquoted versions, unless they have a line of their
+own.** Under `* * 1%`, `error=-113` matches `-114`, and `firmware=1.10` matches `1.11`. Lines such as
+`* error 0` and `* firmware text` keep them exact.
+
 ## The instruments
 **`--fakes LOG`** uses built-in fakes. LOG is written like a recording, and says what they answer. A
 fake gives a command's logged replies in turn, and then repeats the last. If it has an `UNLOCK`

@@ -262,6 +262,32 @@ test "only the tolerance file has comments at the end of a line" with scenarios 
   ) == CommandResult { exit_code: 1, stdout }
 }
 
+test "each field is judged by its most specific line" with scenarios {
+  others = "> awg READ\n< awg volts=10 amps=10\n> dmm READ\n< dmm volts=10 amps=10"
+  stdout = """
+    step 1 (line 1), psu: volts: expected 10 within 1, saw 15
+    step 1 (line 1), psu: serial: expected 007, saw 7
+    step 2 (line 3), awg: volts: expected 10 within 2, saw 15
+    step 2 (line 3), awg: amps: expected 10 within 3, saw 15
+    step 3 (line 5), dmm: volts: expected 10 within 2, saw 15
+    step 3 (line 5), dmm: amps: expected 10 within 4, saw 15
+    FAILED: 3 of 3 steps answered, 6 mismatches
+
+    """
+  expect replay_on_fakes(
+    "> psu READ\n< psu volts=10 amps=10 serial=007\n{others}",
+    "awg * 3\n* * 4\npsu volts 1\n* serial text\n* volts 2\npsu * 9",
+    "> psu READ\n< psu volts=15 amps=15 serial=7\n{others.replace("10", "15")}",
+  ) == CommandResult { exit_code: 1, stdout }
+}
+
+test "a default can't have a second line" with scenarios {
+  recorded = "> psu READ\n< psu volts=5"
+  second = each("psu * 1", "* volts text")
+  expect replay_on_fakes(recorded, "psu * 1\n* volts 1\n{second}", recorded)
+    == refusal("line 3 of the tolerance file: this field already has a tolerance")
+}
+
 test "a report that can't be written isn't a pass" with scenarios {
   with_demo(() => {
     process = start_command("session limits --fakes session")
@@ -458,7 +484,48 @@ data Field { recorded: Reading, seen: Reading }
 type Action = unlock(is_accepted: Bool) | read_fields(Field, Field)
 type Actions = List<(Device, Action)> where 1 <= it.size <= 6
 
-const model_tolerances: Str = "psu a 1\ndmm a 20%\ndmm unused 100\nscope b 100\npsu b text"
+table Target | written: Str {
+  psu        | "psu"
+  dmm        | "dmm"
+  any_device | "*"
+}
+
+table Name  | written: Str {
+  a         | "a"
+  b         | "b"
+  status    | "status"
+  any_field | "*"
+}
+
+// `volts` and `percent` add up to the drift that a numeric limit allows.
+table Limit | written: Str | volts: Int | percent: Int {
+  amount    | "1"          | 1          | 0
+  share     | "20%"        | 0          | 20
+  text      | "text"       | 0          | 0
+}
+
+type Limits = Map<(Target, Name), Limit>
+
+fn model_tolerances(limits: Limits) -> Text {
+  given = limits.map((pair, limit) => "{pair.0.written} {pair.1.written} {limit.written}\n")
+  "dmm unused 100\nscope b 100\n{given.join("")}"
+}
+
+fn model_limit(limits: Limits, device: Device, name: Str) -> Limit? {
+  var best: Limit? = none, best_score = -1
+  for (target, field), limit in limits {
+    is_for_device = target.written == device.name
+    is_for_field = field.written == name
+    score = 2 * Int(is_for_field) + Int(is_for_device)
+    applies = (is_for_device or target is :any_device) and (is_for_field or field is :any_field)
+    if applies and score > best_score {
+      best = limit
+      best_score = score
+    }
+  }
+
+  best
+}
 
 fn spell(reading: Reading) -> Text? {
   match reading {
@@ -498,19 +565,19 @@ fn model_files(actions: [(Device, Action)]) -> (Text, Text) {
   (recording, log)
 }
 
-fn model_mismatch(device: Device, name: Str, field: Field) -> Text? {
+fn model_is_close(limit: Limit?, recorded: Int, seen: Int) -> Bool {
+  allowed = if limit is some(given) { 100 * given.volts + given.percent * recorded } else { 0 }
+  100 * (seen - recorded).abs() <= allowed
+}
+
+fn model_mismatch(limit: Limit?, name: Str, field: Field) -> Text? {
   var within = ""
-  if device is :psu and name == "b" {
+  if limit is some(:text) {
     texts = [field.recorded, field.seen].map(reading => spell(reading)?.replace(`"`, ""))
     if texts[0] == texts[1] { return none }
   } else if field.recorded is :volts(recorded, :plain | :padded) {
-    var limit = 0
-    if name == "a" {
-      limit = if device is :psu { 100 } else { 20 * recorded }
-      within = if device is :psu { " within 1" } else { " within 20%" }
-    }
-
-    if field.seen is :volts(seen, :plain | :padded) and 100 * (seen - recorded).abs() <= limit {
+    if limit is some(given) { within = " within {given.written}" }
+    if field.seen is :volts(seen, :plain | :padded) and model_is_close(limit, recorded, seen) {
       return none
     }
   }
@@ -523,7 +590,7 @@ fn model_mismatch(device: Device, name: Str, field: Field) -> Text? {
   "{name}: expected {expected}{within}, saw {saw}"
 }
 
-fn model_result(actions: [(Device, Action)]) -> CommandResult {
+fn model_result(actions: [(Device, Action)], limits: Limits) -> CommandResult {
   var stdout = "", mismatches = 0, answered = 0, locked = Set<Device>()
   for (device, action) in actions {
     place = "step {answered + 1} (line {2 * answered + 1}), {device.name}"
@@ -540,7 +607,9 @@ fn model_result(actions: [(Device, Action)]) -> CommandResult {
       }
       :read_fields(a, b) => {
         fields = [("a", a), ("b", b)].sorted_by(((_, field)) => field.recorded is :absent)
-        found = fields.filter_map(((name, field)) => model_mismatch(device, name, field))
+        found = fields.filter_map(((name, field)) => {
+          model_mismatch(model_limit(limits, device, name), name, field)
+        })
       }
     }
 
@@ -563,7 +632,7 @@ fn model_result(actions: [(Device, Action)]) -> CommandResult {
 }
 
 // Each instrument that has an unlock begins with one, or the recording would be refused.
-test "the report and the exit code agree with a model" (drawn: Actions) with scenarios {
+fn expect_as_modeled(drawn: Actions, limits: Limits) {
   var actions: List<(Device, Action)> = [(:psu, :unlock(true))]
   if drawn.any(((device, action)) => device is :dmm and action is :unlock(_)) {
     actions.push((:dmm, :unlock(true)))
@@ -571,5 +640,15 @@ test "the report and the exit code agree with a model" (drawn: Actions) with sce
 
   actions.extend(drawn)
   (recording, log) = model_files(actions)
-  expect replay_on_fakes(recording, model_tolerances, log) == model_result(actions)
+  expect replay_on_fakes(recording, model_tolerances(limits), log) == model_result(actions, limits)
+}
+
+test "the report and the exit code agree with a model" (drawn: Actions) with scenarios {
+  limits: Limits = Map.of_pairs([((:psu, :a), :amount), ((:dmm, :a), :share), ((:psu, :b), :text)])
+  expect_as_modeled(drawn, limits)
+}
+
+test "they agree with the model under any tolerance file" (drawn: Actions, limits: Limits)
+    with scenarios {
+  expect_as_modeled(drawn, limits)
 }

@@ -1,4 +1,5 @@
 // The tolerance file, whose lines are like `psu volts 0.01`, `dmm ohms 0.5%` or `psu serial text`.
+// A `*` stands for any instrument or any field.
 import ./lines { BadLine, Line }
 import ./numbers { Number, Tolerance }
 import ./replies
@@ -66,8 +67,8 @@ pub fn Tolerances.parse(file: [u8]) -> Tolerances {
     [instrument, field, written] = without_comment(line.text).words().list()
       else fail BadLine { number, problem: "expected an instrument, a field and a tolerance" }
 
-    if not replies.is_name(instrument) or not replies.is_name(field) {
-      fail BadLine { number, problem: "a name may only have letters, digits and _ - ." }
+    if not is_name_or_star(instrument) or not is_name_or_star(field) {
+      fail BadLine { number, problem: "a name may only have letters, digits and _ - . or be one *" }
     }
 
     rule = parse_rule(written) else fail BadLine {
@@ -86,6 +87,8 @@ pub fn Tolerances.parse(file: [u8]) -> Tolerances {
   Tolerances { by_instrument }
 }
 
+fn is_name_or_star(text: Str) -> Bool { text == "*" or replies.is_name(text) }
+
 fn parse_rule(written: Str) -> Rule? {
   if written == "text" { return :as_text }
 
@@ -94,7 +97,15 @@ fn parse_rule(written: Str) -> Rule? {
   :within(if written.ends_with("%") { :percent(amount) } else { :absolute(amount) })
 }
 
+// Returns the one line that decides a field.
 pub fn Tolerances.find(self, instrument: Str, field: Str) -> read Entry? {
+  @line_for(instrument, field)
+    else @line_for("*", field)
+    else @line_for(instrument, "*")
+    else @line_for("*", "*")
+}
+
+fn Tolerances.line_for(self, instrument: Str, field: Str) -> read Entry? {
   claim result
     == if @by_instrument.get(instrument) is some(by_field) { by_field.get(field) } else { none }
 
@@ -111,6 +122,14 @@ test "each instrument and field has its own tolerance" {
   expect tolerances.find("volts", "psu") is none
 }
 
+test "the most specific line decides, wherever it is in the file" (order: [u8; 4]) {
+  ranked: [Str] = ["psu volts 0", "* volts 1", "psu * 2", "* * 3"]
+  best = each(0..4)
+  shuffled = [0, 1, 2, 3][best..].sorted_by(rank => order[rank]).map(rank => ranked[rank])
+  tolerances = Tolerances.parse("dmm volts 4\npsu amps 5\n{shuffled.join("\n")}\ndmm * 6")
+  expect tolerances.find("psu", "volts")?.written == "{best}"
+}
+
 test "a # after a blank starts a comment" {
   comment = each(" # from the datasheet", "\t#new", "   #", " # 2 # 3")
   expect Tolerances.parse("psu volts 1{comment}") == Tolerances.parse("psu volts 1")
@@ -123,7 +142,9 @@ test "a wrong line is refused" {
     "psu amps -1",
     "psu amps 1%%",
     "psu amps %",
-    "psu * 1",
+    "psu ch* 1",
+    "ps* amps 1",
+    "** amps 1",
     "psu volts 1%",
     "psu volts text",
     "psu amps TEXT",
