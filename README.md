@@ -52,13 +52,18 @@ refused if it has the name `UNLOCK`, in any case, with something after it. So `*
 
 ## The tolerance file
 Each line has an instrument, a field and how far its number may drift either way. That's an amount,
-or a percentage of the recorded value. The edge counts as a match, and the arithmetic is exact. A
-number with no tolerance has to have the same value. In this file alone, `#` after a blank starts a
-comment.
+a percentage of the recorded value's size, or both. The edge counts as a match, and the arithmetic
+is exact. A number with no tolerance has to have the same value. In this file alone, `#` after a
+blank starts a comment.
 
-    psu volts 0.01   # from the datasheet
+    psu volts 0.01
     dmm ohms  0.5%
+    dmm volts 0.5% + 0.001   # from the datasheet
     psu firmware text
+
+`0.5% + 0.001` allows that percentage plus that amount. Neither may be negative, the percentage
+comes first, and blanks around the `+` are optional. Other sums are refused. The report shows
+`within 0.5% + 0.001`, with the numbers as you wrote them.
 
 The word `text`, in lower case, in place of the amount makes that field of that instrument text,
 with or without quotes. Then `1.10` matches `1.10` and `"1.10"`, but not `1.1` or `1.100`.

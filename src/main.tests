@@ -288,6 +288,36 @@ test "a default can't have a second line" with scenarios {
     == refusal("line 3 of the tolerance file: this field already has a tolerance")
 }
 
+// Returns a log in which an instrument gives these replies, to the commands A, B, C and so on.
+fn log_of(instrument: Str, answers: [Str]) -> Text {
+  List
+    .filled_by(
+      answers.size,
+      at => "> {instrument} {Char(u8(65 + at))}\n< {instrument} {answers[at]}\n",
+    )
+    .join("")
+}
+
+test "a datasheet limit is a percentage plus an amount" with scenarios {
+  stdout = """
+    step 2 (line 3), dmm: volts: expected -10 within 0.5% + 0.001, saw -9.9489
+    step 2 (line 3), dmm: ohms: expected 200 within 1e+1% + 1e+1, saw 169.9
+    step 4 (line 7), dmm: volts: expected 0 within 0.5% + 0.001, saw 0.0011
+    FAILED: 4 of 4 steps answered, 3 mismatches
+
+    """
+  expect replay_on_fakes(
+    log_of("dmm", ["volts=-10 ohms=200", "volts=-10 ohms=200", "volts=0", "volts=0"]),
+    "dmm volts 0.5% +0.001\ndmm ohms 1e+1%+1e+1",
+    log_of("dmm", [
+      "volts=-10.051 ohms=230",
+      "volts=-9.9489 ohms=169.9",
+      "volts=-0.001",
+      "volts=0.0011",
+    ]),
+  ) == CommandResult { exit_code: 1, stdout }
+}
+
 test "a report that can't be written isn't a pass" with scenarios {
   with_demo(() => {
     process = start_command("session limits --fakes session")
@@ -501,6 +531,7 @@ table Name  | written: Str {
 table Limit | written: Str | volts: Int | percent: Int {
   amount    | "1"          | 1          | 0
   share     | "20%"        | 0          | 20
+  sum       | "10% + 1"    | 1          | 10
   text      | "text"       | 0          | 0
 }
 

@@ -13,7 +13,8 @@ pub type Number { digits: big.Integer, exponent: Exponent }
 
 pub type Tolerance =
   | absolute(Number)
-  | percent(Number)  // of the recorded value
+  | percent(Number)                     // of the recorded value
+  | sum(share: Number, amount: Number)  // a percentage and an amount, as on a datasheet
 
 // The digits and the exponent of a decimal, of any size: 1.25E3 has 125 and 1.
 spec fn decimal_in(text: [u8]) -> (Int, Int)? {
@@ -69,6 +70,8 @@ pub spec fn Tolerance.covers(self, recorded: Number, seen: Number) -> Bool {
   match self {
     :absolute(amount) => difference <= amount.exact()
     :percent(share) => difference * units(100, 0) <= magnitude(recorded.exact()) * share.exact()
+    :sum(share, amount) =>
+      (difference - amount.exact()) * units(100, 0) <= magnitude(recorded.exact()) * share.exact()
   }
 }
 
@@ -84,14 +87,7 @@ pub fn Tolerance.allows(self, recorded: Number, seen: Number) -> Bool {
   match self {
     :absolute(amount) => differ_by_at_most(recorded, seen, amount.digits, amount.exponent)
     :percent(share) => {
-      limit = recorded.digits.abs().mul(share.digits)
-      exponent = recorded.exponent + share.exponent - 2
-      proof percentage_in_units(
-        recorded.digits.value(),
-        recorded.exponent,
-        share.digits.value(),
-        share.exponent,
-      )
+      (limit, exponent) = percentage_of(recorded, share)
       proof scaling_keeps_order(
         magnitude(seen.exact() - recorded.exact()),
         units(limit.value(), exponent),
@@ -99,7 +95,28 @@ pub fn Tolerance.allows(self, recorded: Number, seen: Number) -> Bool {
       )
       differ_by_at_most(recorded, seen, limit, exponent)
     }
+    :sum(share, amount) => {
+      (part, exponent) = percentage_of(recorded, share)
+      common = min(exponent, amount.exponent)
+      limit = rescaled(part, exponent, common).add(rescaled(amount.digits, amount.exponent, common))
+      differ_by_at_most(recorded, seen, limit, common)
+    }
   }
+}
+
+// Returns the digits and the exponent of a percentage of a number's size.
+fn percentage_of(whole: Number, share: Number) -> (big.Integer, Int) {
+  claim -places <= result.1 <= places
+  claim units(result.0.value(), result.1) * units(100, 0)
+    == magnitude(whole.exact()) * share.exact()
+
+  proof percentage_in_units(
+    whole.digits.value(),
+    whole.exponent,
+    share.digits.value(),
+    share.exponent,
+  )
+  (whole.digits.abs().mul(share.digits), whole.exponent + share.exponent - 2)
 }
 
 // Returns whether a and b are no more than limit × 10^exponent apart.

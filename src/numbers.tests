@@ -8,6 +8,10 @@ fn is_within_percent(share: Str, recorded: Str, seen: Str) -> Bool {
   Tolerance.percent(number(share)).allows(number(recorded), number(seen))
 }
 
+fn is_within_sum(share: Str, amount: Str, recorded: Str, seen: Str) -> Bool {
+  Tolerance.sum(number(share), number(amount)).allows(number(recorded), number(seen))
+}
+
 test "every spelling of a number has the same value" {
   spelling = each("0.5", ".5", "+0.50", "00.5", "5e-1", "+5.000E-01", "0.05e+1", "5.e-1")
   expect number("0.5").equals(number(spelling))
@@ -70,6 +74,17 @@ test is_within_percent {
   "1e-9999", "1e-9999", "1e9999" => false
 }
 
+test is_within_sum {
+  "0.5", "0.001", "-10", "-10.051"                   => true
+  "0.5", "0.001", "-10", "-9.949"                    => true
+  "0.5", "0.001", "-10", "-9.9489999999999999999999" => false
+  "0.5", "0.001", "0", "-0.001"                      => true
+  "0.5", "0.001", "0", "0.0011"                      => false
+  "100", "1e-9999", "1e9999", "-1e-9999"             => true
+  "100", "1e-9999", "1e9999", "-2e-9999"             => false
+  "1e-9999", "1e9999", "1e-9999", "1e9999"           => true
+}
+
 fn hundredths(count: Int) -> Text {
   sign = if count < 0 { "-" } else { "" }
   "{sign}{count.abs() / 100}.{(count.abs() % 100).zero_pad(2)}"
@@ -82,4 +97,13 @@ test "agrees with arithmetic in whole hundredths" (start: i16, drift: i8, limit:
   expect is_within(hundredths(limit), recorded, seen) == (distance <= limit)
   expect is_within_percent("{limit}", recorded, seen)
     == (distance * 100 <= Int(start).abs() * limit)
+}
+
+test "a sum's edge is the percentage plus the amount" (start: i16, share: u8, amount: u8) {
+  edge = Int(start).abs() * share + 100 * Int(amount)  // in ten-thousandths
+  beyond = each(-1, 0, 1)
+  drift = each(-1, 1) * (edge + beyond)
+  seen = "{100 * Int(start) + drift}e-4"
+  expect is_within_sum("{share}", hundredths(amount), hundredths(start), seen)
+    == (drift.abs() <= edge)
 }

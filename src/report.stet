@@ -141,7 +141,7 @@ fn write_fields(
         and tolerances.find(step.instrument, name) is some(entry)
         and entry.rule is :within(_) {
       page.say(" within ")
-      show_name(edit page, entry.written, detector)
+      show_name(edit page, entry.shown(), detector)
     }
 
     page.say(", saw ")

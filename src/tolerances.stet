@@ -8,6 +8,7 @@ pub type Rule =
   | within(Tolerance)
   | as_text  // The field is text, even where it reads as a number.
 
+// `written` has one space between its words, however many the file had.
 pub data Entry { written: Text, rule: Rule }
 pub type Tolerances { by_instrument: Map<Text, Map<Text, Entry>> }
 
@@ -28,10 +29,11 @@ fn without_comment(line: Str) -> Str {
 }
 
 spec fn says(line: Line, instrument: Str, field: Str, entry: Entry) -> Bool {
-  without_comment(line.text).word_list() is [first, second, third]
-    and first == instrument.bytes
-    and second == field.bytes
-    and third == entry.written.bytes
+  words = without_comment(line.text).word_list()
+  words.size >= 3
+    and words[0] == instrument.bytes
+    and words[1] == field.bytes
+    and words[2..].join(" ") == entry.written.bytes
 }
 
 spec fn Entry.is_as_written(self) -> Bool {
@@ -39,6 +41,10 @@ spec fn Entry.is_as_written(self) -> Bool {
     :within(:percent(share)) =>
       @written.strip_suffix("%") is some(digits) and Number.parse(digits) == share
     :within(:absolute(amount)) => Number.parse(@written) == amount
+    :within(:sum(share, amount)) => @written.cut('%') is (digits, some(rest))
+      and Number.parse(digits) == share
+      and rest.trim_start().strip_prefix("+") is some(added)
+      and Number.parse(added.trim_start()) == amount
     :as_text => @written == "text"
   }
 }
@@ -64,7 +70,7 @@ pub fn Tolerances.parse(file: [u8]) -> Tolerances {
   var by_instrument = Map<Text, Map<Text, Entry>>()
   for line in lines.significant(file) {
     number = line.number
-    [instrument, field, written] = without_comment(line.text).words().list()
+    (instrument, field, written) = split(line)
       else fail BadLine { number, problem: "expected an instrument, a field and a tolerance" }
 
     if not is_name_or_star(instrument) or not is_name_or_star(field) {
@@ -73,7 +79,7 @@ pub fn Tolerances.parse(file: [u8]) -> Tolerances {
 
     rule = parse_rule(written) else fail BadLine {
       number,
-      problem: "a tolerance is 0 or more, as in 0.01 or 0.5%, or the word text",
+      problem: "a tolerance is 0 or more, as in 0.01, 0.5% or 0.5% + 0.001, or the word text",
     }
 
     edit by_field = by_instrument.get_or_insert(instrument, Map())
@@ -87,15 +93,37 @@ pub fn Tolerances.parse(file: [u8]) -> Tolerances {
   Tolerances { by_instrument }
 }
 
+// Returns a line's instrument, field and tolerance. Only a sum may be more than one word.
+fn split(line: Line) -> (Str, Str, Text)? {
+  words = without_comment(line.text).words().list()
+  if words.size < 3 { return none }
+
+  written = words[2..].join(" ")
+  if words.size > 3 and not written.has('+') { return none }
+  (words[0], words[1], written)
+}
+
 fn is_name_or_star(text: Str) -> Bool { text == "*" or replies.is_name(text) }
 
 fn parse_rule(written: Str) -> Rule? {
   if written == "text" { return :as_text }
 
-  amount = try Number.parse(written.trim_suffix("%"))
-  if amount.is_negative() { return none }
-  :within(if written.ends_with("%") { :percent(amount) } else { :absolute(amount) })
+  (digits, after_percent) = written.cut('%')
+  first = try parse_size(digits)
+  rest = after_percent else return :within(:absolute(first))
+  if rest.is_empty() { return :within(:percent(first)) }
+
+  added = try rest.trim_start().strip_prefix("+")
+  :within(:sum(first, try parse_size(added.trim_start())))
 }
+
+fn parse_size(text: Str) -> Number? {
+  number = try Number.parse(text)
+  if number.is_negative() { none } else { number }
+}
+
+// Returns the tolerance as the report shows it, with one space on each side of a sum's +.
+pub fn Entry.shown(self) -> Text { @written.replace(" ", "").replace("%+", "% + ") }
 
 // Returns the one line that decides a field.
 pub fn Tolerances.find(self, instrument: Str, field: Str) -> read Entry? {
@@ -130,6 +158,15 @@ test "the most specific line decides, wherever it is in the file" (order: [u8; 4
   expect tolerances.find("psu", "volts")?.written == "{best}"
 }
 
+test "blanks around a sum's + are optional" {
+  (share, amount): (Str, Str) = each(("0.50", ".001"), ("1e+1", "1e+1"), ("+1", "+2"))
+  plus = "{each("", " ", " \t ")}+{each("", " ", "\t ")}"
+  tolerances = Tolerances.parse("dmm volts {share}%{plus}{amount} # a + b")
+  entry = try tolerances.find("dmm", "volts")
+  expect entry.rule == :within(:sum(try Number.parse(share), try Number.parse(amount)))
+  expect entry.shown() == "{share}% + {amount}"
+}
+
 test "a # after a blank starts a comment" {
   comment = each(" # from the datasheet", "\t#new", "   #", " # 2 # 3")
   expect Tolerances.parse("psu volts 1{comment}") == Tolerances.parse("psu volts 1")
@@ -153,6 +190,21 @@ test "a wrong line is refused" {
     "psu amps 1# no blank",
     "psu amps 1\u{a0}# no blank",
     "psu amps # 1",
+    "psu amps -1% + 2",
+    "psu amps 1% + -2",
+    "psu amps 1% - 2",
+    "psu amps 2 + 1%",
+    "psu amps 1 + 2",
+    "psu amps 1% + 2%",
+    "psu amps 1% + 2 + 3",
+    "psu amps 1% + 2 3",
+    "psu amps 1% + + 2",
+    "psu amps 1 % + 2",
+    "psu amps 1% 2",
+    "psu amps 1% 2e+1",
+    "psu amps 1% +",
+    "psu amps + 2",
+    "psu amps 1% + text",
   )
   expect Tolerances.parse("psu volts 1\n{line}") fails BadLine { number: 2, .. }
 }
