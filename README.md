@@ -80,6 +80,18 @@ decides a field, whatever the order of the file: the first that exists of `psu v
 own.** Under `* * 1%`, `error=-113` matches `-114`, and `firmware=1.10` matches `1.11`. Lines such as
 `* error 0` and `* firmware text` keep them exact.
 
+### Traces
+A trace is an unquoted value of two or more numbers parted by commas, with nothing else in it, such
+as `wave=0,0.52,-1.0`. If a field's tolerance is numeric and both its values are traces, each point
+is compared with the recorded point in the same place, as a number would be. Otherwise a trace is
+text. A trace that differs is one mismatch, in one of these forms:
+
+    step 4 (line 7), scope: wave: expected 1,000 points, saw 999
+    step 4 (line 7), scope: wave: 2 of 1,000 points out of tolerance, first at point 17: expected 0.52 within 0.01, saw 0.55
+
+Positions start at 1. A point is shown as written, or as `<hidden>` if its whole trace would be
+hidden. A list of ids such as `101,102` is a trace too, so mark it as `text` if a default covers it.
+
 ## The instruments
 **`--fakes LOG`** uses built-in fakes. LOG is written like a recording, and says what they answer. A
 fake gives a command's logged replies in turn, and then repeats the last. If it has an `UNLOCK`

@@ -318,6 +318,61 @@ test "a datasheet limit is a percentage plus an amount" with scenarios {
   ) == CommandResult { exit_code: 1, stdout }
 }
 
+test "traces are compared point by point, and anything else as before" with scenarios {
+  recorded: [Str] = [
+    "wave=1.0,100,-50,0",
+    "wave=1,2,3",
+    "wave=1,2,3",
+    `wave="1,2"`,
+    "wave=1,2",
+    "wave=1",
+    "wave=1,2,",
+    "size=1,2 ids=1,2",
+  ]
+  seen: [Str] = [
+    "wave=1.02,102.1,-51,0.001",
+    "wave=1,2",
+    "wave=1,NaN,3",
+    "wave=1,2.0",
+    `wave="1,2"`,
+    "wave=1,1",
+    "wave=1,2.0,",
+    "size=1,2.0 ids=1,02",
+  ]
+  stdout = """
+    step 1 (line 1), scope: wave: 2 of 4 points out of tolerance, first at point 2: expected 100 within 2%, saw 102.1
+    step 2 (line 3), scope: wave: expected 3 points, saw 2
+    step 3 (line 5), scope: wave: expected 1,2,3, saw 1,NaN,3
+    step 4 (line 7), scope: wave: expected "1,2", saw 1,2.0
+    step 6 (line 11), scope: wave: expected 1 within 2%, saw 1,1
+    step 7 (line 13), scope: wave: expected 1,2,, saw 1,2.0,
+    step 8 (line 15), scope: size: expected 1,2, saw 1,2.0
+    step 8 (line 15), scope: ids: expected 1,2, saw 1,02
+    FAILED: 8 of 8 steps answered, 8 mismatches
+
+    """
+  expect replay_on_fakes(
+    log_of("scope", recorded),
+    "scope wave 2%\nscope ids text",
+    log_of("scope", seen),
+  ) == CommandResult { exit_code: 1, stdout }
+}
+
+test "a point is hidden if its whole trace would be" with scenarios {
+  start = "> safe UNLOCK 31,75,96\n< safe status=ok"
+  stdout = """
+    step 1 (line 1), safe: tries: 1 of 2 points out of tolerance, first at point 2: expected <hidden> within 0, saw <hidden>
+    step 2 (line 3), safe: keys: 3 of 3 points out of tolerance, first at point 1: expected 0 within 0, saw <hidden>
+    FAILED: 2 of 2 steps answered, 2 mismatches
+
+    """
+  expect replay_on_fakes(
+    "{start} tries=0,0\n> safe HISTORY\n< safe keys=0,0,0",
+    "* * 0",
+    "{start} tries=0,5\n> safe HISTORY\n< safe keys=31,75,96",
+  ) == CommandResult { exit_code: 1, stdout }
+}
+
 test "a report that can't be written isn't a pass" with scenarios {
   with_demo(() => {
     process = start_command("session limits --fakes session")
@@ -509,7 +564,8 @@ test "a malformed reply is one mismatch, and the replay goes on" with scenarios 
 type Device = psu | dmm
 type Volts = Int where 8 <= it <= 12
 type Form = plain | padded | quoted
-type Reading = absent | volts(Volts, Form) | word(is_capital: Bool) | echo
+type Points = List<Volts> where 2 <= it.size <= 3
+type Reading = absent | volts(Volts, Form) | wave(Points, Form) | word(is_capital: Bool) | echo
 data Field { recorded: Reading, seen: Reading }
 type Action = unlock(is_accepted: Bool) | read_fields(Field, Field)
 type Actions = List<(Device, Action)> where 1 <= it.size <= 6
@@ -564,6 +620,10 @@ fn spell(reading: Reading) -> Text? {
     :volts(volts, :plain) => "{volts}"
     :volts(volts, :padded) => "0{volts}"
     :volts(volts, :quoted) => "\"{volts}\""
+    :wave(points, form) => {
+      joined = points.map(volts => if form is :padded { "0{volts}" } else { "{volts}" }).join(",")
+      if form is :quoted { "\"{joined}\"" } else { joined }
+    }
     :word(is_capital) => if is_capital { "CV" } else { "cv" }
     :echo => "sesame"
   }
@@ -601,11 +661,32 @@ fn model_is_close(limit: Limit?, recorded: Int, seen: Int) -> Bool {
   100 * (seen - recorded).abs() <= allowed
 }
 
+fn model_wave_mismatch(limit: Limit, recorded: (Points, Form), seen: (Points, Form)) -> Text? {
+  total = recorded.0.size
+  if seen.0.size != total { return "expected {total} points, saw {seen.0.size}" }
+
+  wrong = List
+    .filled_by(total, at => at)
+    .filter(at => not model_is_close(limit, recorded.0[at], seen.0[at]))
+  first = try wrong.first()
+  expected = try spell(:volts(recorded.0[first], recorded.1))
+  saw = try spell(:volts(seen.0[first], seen.1))
+  "{wrong.size} of {total} points out of tolerance, first at point {first + 1}: "
+    + "expected {expected} within {limit.written}, saw {saw}"
+}
+
 fn model_mismatch(limit: Limit?, name: Str, field: Field) -> Text? {
   var within = ""
   if limit is some(:text) {
     texts = [field.recorded, field.seen].map(reading => spell(reading)?.replace(`"`, ""))
     if texts[0] == texts[1] { return none }
+  } else if field.recorded is :wave(recorded, recorded_form)
+      and field.seen is :wave(seen, seen_form) {
+    if limit is some(given) and recorded_form is not :quoted and seen_form is not :quoted {
+      return "{name}: {try model_wave_mismatch(given, (recorded, recorded_form), (seen, seen_form))}"
+    }
+
+    if recorded == seen and (recorded_form is :padded) == (seen_form is :padded) { return none }
   } else if field.recorded is :volts(recorded, :plain | :padded) {
     if limit is some(given) { within = " within {given.written}" }
     if field.seen is :volts(seen, :plain | :padded) and model_is_close(limit, recorded, seen) {

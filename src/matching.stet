@@ -2,6 +2,7 @@
 import ./numbers { Number }
 import ./replies { Reply, Value }
 import ./tolerances { Entry, Tolerances }
+import ./traces
 
 spec fn is_close_enough(recorded: Number, seen: Number, entry: read Entry?) -> Bool {
   if entry?.rule is some(:within(tolerance)) {
@@ -13,6 +14,11 @@ spec fn is_close_enough(recorded: Number, seen: Number, entry: read Entry?) -> B
 
 spec fn agrees(recorded: Value, seen: Value, entry: read Entry?) -> Bool {
   if entry?.rule is some(:as_text) { return seen.as_text() == recorded.as_text() }
+  if entry?.rule is some(:within(tolerance))
+      and traces.is_trace(recorded.written)
+      and traces.is_trace(seen.written) {
+    return traces.agree(recorded.written, seen.written, tolerance)
+  }
 
   match recorded.meaning {
     :number(wanted) => seen.meaning is :number(got) and is_close_enough(wanted, got, entry)
@@ -42,6 +48,7 @@ fn matches(recorded: Value, seen: Value, entry: read Entry?) -> Bool {
   }
 
   if entry?.rule is some(:as_text) { return recorded.as_text() == seen.as_text() }
+  if compare_traces(recorded, seen, entry) is some(comparison) { return comparison is :matched }
 
   if recorded.meaning is :number(wanted) and seen.meaning is :number(got) {
     return if entry?.rule is some(:within(tolerance)) {
@@ -52,6 +59,12 @@ fn matches(recorded: Value, seen: Value, entry: read Entry?) -> Bool {
   }
 
   recorded.meaning == seen.meaning
+}
+
+// Returns none unless the tolerance is numeric and both values are traces.
+pub fn compare_traces(recorded: Value, seen: Value, entry: read Entry?) -> traces.Comparison? {
+  some(:within(tolerance)) = entry?.rule else return none
+  traces.compare(recorded.written, seen.written, tolerance)
 }
 
 fn field_matches(name: Str, recorded: Reply, seen: Reply, entry: read Entry?) -> Bool {

@@ -1,12 +1,14 @@
 // Writes the report. All text from a file or the bus goes through `show_name` or `show_value`, and
 // a step's command is never shown, since it could be a misspelled unlock.
 import error
+import ./matching
 import ./pages { Page }
 import ./passphrases { Detector, Passphrase }
 import ./recording { Step }
 import ./replay { Stop }
 import ./replies { Reply, Value }
-import ./tolerances { Tolerances }
+import ./tolerances { Entry, Tolerances }
+import ./traces
 import ./verdict { Finding, Outcome, Verdict }
 
 const hidden: Literal = "<hidden>"
@@ -135,18 +137,63 @@ fn write_fields(
       if is_recorded_unsafe { page.say(hidden) } else { show_name(edit page, name, detector) }
     }
 
-    page.say(": expected ")
-    show_field(edit page, recorded, is_recorded_unsafe, step, detector)
-    if recorded?.meaning is some(:number(_))
-        and tolerances.find(step.instrument, name) is some(entry)
-        and entry.rule is :within(_) {
-      page.say(" within ")
-      show_name(edit page, entry.shown(), detector)
-    }
-
-    page.say(", saw ")
-    show_field(edit page, seen.fields.get(name), is_seen_unsafe, step, detector)
+    page.say(": ")
+    write_values(
+      edit page,
+      Side { value: recorded, is_unsafe: is_recorded_unsafe },
+      Side { value: seen.fields.get(name), is_unsafe: is_seen_unsafe },
+      tolerances.find(step.instrument, name),
+      step,
+      detector,
+    )
     page.say("\n")
+  }
+}
+
+// A field's value in one of the two replies, and whether a passphrase runs across that reply.
+type Side { value: read Value?, is_unsafe: Bool }
+
+fn write_values(
+  edit page: Page,
+  recorded: Side,
+  seen: Side,
+  entry: read Entry?,
+  step: Step,
+  detector: Detector,
+) {
+  comparison = if recorded.value is some(wanted) and seen.value is some(got) {
+    matching.compare_traces(wanted, got, entry)
+  } else {
+    none
+  }
+
+  match comparison {
+    some(:other_size(wanted, got)) => {
+      page.say("expected ")
+      page.say_count(wanted)
+      page.say(" points, saw ")
+      page.say_count(got)
+    }
+    some(:out_of_tolerance(count, total, first)) => {
+      page.say_count(count)
+      page.say(" of ")
+      page.say_count(total)
+      page.say(" points out of tolerance, first at point ")
+      page.say_number(first + 1)
+      page.say(": expected ")
+      show_point(edit page, recorded, first, step, detector)
+      show_tolerance(edit page, entry, detector)
+      page.say(", saw ")
+      show_point(edit page, seen, first, step, detector)
+    }
+    some(:matched) => panic("only mismatches are reported")
+    none => {
+      page.say("expected ")
+      show_field(edit page, recorded, step, detector)
+      if recorded.value?.meaning is some(:number(_)) { show_tolerance(edit page, entry, detector) }
+      page.say(", saw ")
+      show_field(edit page, seen, step, detector)
+    }
   }
 }
 
@@ -160,15 +207,27 @@ fn splits_passphrase(reply: Reply, detector: Detector) -> Bool {
     or detector.finds_trace_across(names.join(" "), names)
 }
 
-fn show_field(
-  edit page: Page,
-  value: read Value?,
-  is_unsafe: Bool,
-  step: Step,
-  detector: Detector,
-) {
-  present = value else return page.say("<no such field>")
-  if is_unsafe { page.say(hidden) } else { show_value(edit page, present.written, step, detector) }
+fn show_field(edit page: Page, side: Side, step: Step, detector: Detector) {
+  value = side.value else return page.say("<no such field>")
+  if side.is_unsafe {
+    page.say(hidden)
+  } else {
+    show_value(edit page, value.written, step, detector)
+  }
+}
+
+// A point is hidden if its whole trace would be, since a passphrase may run across several points.
+fn show_point(edit page: Page, side: Side, index: Int, step: Step, detector: Detector) {
+  value = side.value else panic("a field that has a point is there")
+  if side.is_unsafe or printable(value.written, step, detector) is none { return page.say(hidden) }
+  show_value(edit page, traces.points(value.written)[index], step, detector)
+}
+
+fn show_tolerance(edit page: Page, entry: read Entry?, detector: Detector) {
+  if entry is some(given) and given.rule is :within(_) {
+    page.say(" within ")
+    show_name(edit page, given.shown(), detector)
+  }
 }
 
 // For the user's own words: an instrument, a recorded field's name or a tolerance. Sharing a few
@@ -178,14 +237,19 @@ fn show_name(edit page: Page, name: Str, detector: Detector) {
 }
 
 fn show_value(edit page: Page, written: Str, step: Step, detector: Detector) {
+  if printable(written, step, detector) is some(text) { page.quote(text) } else { page.say(hidden) }
+}
+
+// Returns a value as the report may show it, or none if it has to be hidden.
+fn printable(written: Str, step: Step, detector: Detector) -> Text? {
   // The reply to an unlock may have the passphrase in a form that can't be recognized, such as hex.
-  if step.request is :unlock(_) and written is not "ok" | "denied" { return page.say(hidden) }
+  if step.request is :unlock(_) and written is not "ok" | "denied" { return none }
 
   escaped = error.printable(written, Int.max_value())
   is_unsafe = detector.finds_trace(written)
     or detector.finds_trace(escaped)
     or lists_passphrase(written, detector)
-  if is_unsafe { page.say(hidden) } else { page.quote(escaped) }
+  if is_unsafe { none } else { escaped }
 }
 
 // Text that wasn't read as fields may still look like them, as `arg=open arg=sesame` does.

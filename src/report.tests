@@ -124,6 +124,25 @@ test "a name or a tolerance is hidden only if it has a whole passphrase" {
     == ["temperature: expected 1, saw 2"]
 }
 
+test "a trace's counts have thousands commas, and its positions don't" {
+  recorded = "volts=0{",0".repeat(2_999)}"
+  expect mismatches("READ", recorded, "volts=0{",0".repeat(999)}")
+    == ["volts: expected 3,000 points, saw 1,000"]
+  expect mismatches("READ", recorded, "volts=0{",0".repeat(1_499)}{",+1.0".repeat(1_500)}") == [
+    "volts: 1,500 of 3,000 points out of tolerance, first at point 1501: expected 0 within 0.1, saw +1.0",
+  ]
+}
+
+test "a point is hidden if a passphrase is anywhere in its trace, or runs across its reply" {
+  start = "volts: 1 of 2 points out of tolerance, first at point 1: expected"
+  expect mismatches("READ", "volts=1,4711", "volts=2,4711.0", passphrase: "4711")
+    == ["{start} <hidden> within 0.1, saw <hidden>"]
+  expect mismatches("READ", "volts=31,75", "volts=30,75", passphrase: "31 75")
+    == ["{start} <hidden> within 0.1, saw 30"]
+  expect mismatches("READ", "volts=30,75 n=96", "volts=31,75 n=96", passphrase: "31 75 96")
+    == ["{start} 30 within 0.1, saw <hidden>"]
+}
+
 table Piece | text: Str {
   letter    | "Q"
   digit     | "7"

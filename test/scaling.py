@@ -61,3 +61,15 @@ replay(steps, COUNT, [("scope", f"f{n}") for n in range(COUNT)])
 # A long passphrase, and a long value that keeps nearly matching it.
 value = "a" * 20 * COUNT
 replay([unlock("psu", "a" * COUNT + "b"), ("psu", "READ", "x=1 y=1", f"x={value} y=2")], 2)
+
+# Traces of a million points: one with noise, one with a spike at its end and one that's cut short.
+points = [f"{n % 2000 - 1000}.25" for n in range(10 * COUNT)]
+noisy = [point.replace(".25", ".75") for point in points]
+steps = [unlock("scope", "open sesame")]
+for seen in noisy, noisy[:-1] + ["999.76"], noisy[:-1]:
+    steps.append(("scope", "CURVE?", "wave=" + ",".join(points), "wave=" + ",".join(seen)))
+assert replay(steps, 2, [("scope", "*")]).splitlines()[:2] == [
+    "step 3 (line 5), scope: wave: 1 of 1,000,000 points out of tolerance, "
+    "first at point 1000000: expected 999.25 within 0.5, saw 999.76",
+    "step 4 (line 7), scope: wave: expected 1,000,000 points, saw 999,999",
+]
