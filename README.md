@@ -72,9 +72,9 @@ with or without quotes. Then `1.10` matches `1.10` and `"1.10"`, but not `1.1` o
 number is a number, so `firmware=1.10` matches `1.1`, and `serial=007` matches `7`.
 
 ### Defaults
-`*` may stand for the instrument, the field or both, with any kind of tolerance. One line alone
-decides a field, whatever the order of the file: the first that exists of `psu volts`, `* volts`,
-`psu *` and `* *`. The same pair twice is refused, and so is a pattern such as `ch*`.
+`*` may stand for the instrument, the field or both, with any kind of tolerance, `text` and `ignore`
+included. One line alone decides a field, whatever the order of the file: the first that exists of
+`psu volts`, `* volts`, `psu *` and `* *`. The same pair twice is refused, and so is `ch*`.
 
 **A numeric default also loosens error codes and unquoted versions, unless they have a line of their
 own.** Under `* * 1%`, `error=-113` matches `-114`, and `firmware=1.10` matches `1.11`. Lines such as
@@ -91,6 +91,20 @@ text. A trace that differs is one mismatch, in one of these forms:
 
 Positions start at 1. A point is shown as written, or as `<hidden>` if its whole trace would be
 hidden. A list of ids such as `101,102` is a trace too, so mark it as `text` if a default covers it.
+
+### Ignored fields
+`ignore`, in lower case, accepts any value for a field, as in `* time ignore`. It also accepts a
+field that wasn't recorded, but only if the deciding line names the field. So under `psu * ignore`,
+an unexpected `error=overheat` is still a mismatch. So are these, whatever is ignored:
+- A recorded field that's missing. It's reported with no `within`.
+- A malformed reply.
+- A different `status` in the reply to an unlock, which is compared as if it had no line.
+
+Nothing is ignored silently. Each field of each reply that `ignore` accepted is counted, if it would
+have been a mismatch with an empty tolerance file. Unless the count is 0, the report's last line
+ends with it. It doesn't change the exit code.
+
+    PASSED: 412 of 412 steps answered, 0 mismatches, 201 differences ignored
 
 ## The instruments
 **`--fakes LOG`** uses built-in fakes. LOG is written like a recording, and says what they answer. A

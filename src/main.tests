@@ -283,7 +283,7 @@ test "each field is judged by its most specific line" with scenarios {
 
 test "a default can't have a second line" with scenarios {
   recorded = "> psu READ\n< psu volts=5"
-  second = each("psu * 1", "* volts text")
+  second = each("psu * 1", "psu * ignore", "* volts text")
   expect replay_on_fakes(recorded, "psu * 1\n* volts 1\n{second}", recorded)
     == refusal("line 3 of the tolerance file: this field already has a tolerance")
 }
@@ -371,6 +371,68 @@ test "a point is hidden if its whole trace would be" with scenarios {
     "* * 0",
     "{start} tries=0,5\n> safe HISTORY\n< safe keys=31,75,96",
   ) == CommandResult { exit_code: 1, stdout }
+}
+
+test "a healthy bench passes, and its ignored differences are counted" with scenarios {
+  limits = """
+    # bench 2
+    *     *     0.1%
+    *     time  ignore
+    scope *     0.01
+    dmm   volts 0.5% + 0.001   # from the datasheet
+    psu firmware ignore
+    psu fan ignore\t#new
+    """
+  recorded = """
+    > psu IDENTIFY
+    < psu firmware=1.10 time=10:00:01
+    > dmm READ
+    < dmm volts=0.00028 ohms=1000 time=5
+    > scope CURVE
+    < scope wave=0,0.52,-1.0 time=7
+    """
+  log = """
+    > psu IDENTIFY
+    < psu firmware=1.11 time=14:22:09 fan=on
+    > dmm READ
+    < dmm volts=0.00036 ohms=1001 time=5.0
+    > scope CURVE
+    < scope wave=0.01,5.1e-1,-0.995 time=9
+    """
+  expect replay_on_fakes(recorded, limits, log) == CommandResult {
+    stdout: "PASSED: 3 of 3 steps answered, 0 mismatches, 4 differences ignored\n",
+  }
+}
+
+test "a default of ignore accepts neither a missing field nor a new one" with scenarios {
+  stdout = """
+    step 1 (line 1), psu: volts: expected 5.0 within 0.1, saw 5.2
+    step 1 (line 1), psu: uptime: expected 12, saw <no such field>
+    step 1 (line 1), psu: error: expected <no such field>, saw overheat
+    FAILED: 2 of 2 steps answered, 3 mismatches, 2 differences ignored
+
+    """
+  expect replay_on_fakes(
+    log_of("psu", ["volts=5.0 uptime=12 mode=CV", "volts=5.0 uptime=13"]),
+    "psu * ignore\npsu volts 0.1\n* fan ignore",
+    log_of("psu", ["volts=5.2 mode=CC error=overheat", "volts=5.0 uptime=13.0 fan=on"]),
+  ) == CommandResult { exit_code: 1, stdout }
+}
+
+test "ignore doesn't accept a refused unlock" with scenarios {
+  unlock = "> psu UNLOCK tiger-lily-42\n< psu status="
+  command = "> psu OUTPUT ON\n< psu status=ok"
+  stdout = """
+    step 2 (line 3), psu: status: expected ok, saw denied
+    step 3 (line 5), psu: not sent, because the instrument hasn't accepted its unlock
+    STOPPED: 2 of 3 steps answered, 1 mismatch, 1 difference ignored
+
+    """
+  expect replay_on_fakes(
+    "> dmm STATE\n< dmm status=idle\n{unlock}ok\n{command}",
+    "* status ignore",
+    "> dmm STATE\n< dmm status=busy\n{unlock}denied\n{command}",
+  ) == CommandResult { exit_code: 3, stdout }
 }
 
 test "a report that can't be written isn't a pass" with scenarios {
@@ -589,6 +651,7 @@ table Limit | written: Str | volts: Int | percent: Int {
   share     | "20%"        | 0          | 20
   sum       | "10% + 1"    | 1          | 10
   text      | "text"       | 0          | 0
+  ignore    | "ignore"     | 0          | 0
 }
 
 type Limits = Map<(Target, Name), Limit>
@@ -703,7 +766,7 @@ fn model_mismatch(limit: Limit?, name: Str, field: Field) -> Text? {
 }
 
 fn model_result(actions: [(Device, Action)], limits: Limits) -> CommandResult {
-  var stdout = "", mismatches = 0, answered = 0, locked = Set<Device>()
+  var stdout = "", mismatches = 0, ignored = 0, answered = 0, locked = Set<Device>()
   for (device, action) in actions {
     place = "step {answered + 1} (line {2 * answered + 1}), {device.name}"
     var found = List<Text>()
@@ -719,9 +782,22 @@ fn model_result(actions: [(Device, Action)], limits: Limits) -> CommandResult {
       }
       :read_fields(a, b) => {
         fields = [("a", a), ("b", b)].sorted_by(((_, field)) => field.recorded is :absent)
-        found = fields.filter_map(((name, field)) => {
-          model_mismatch(model_limit(limits, device, name), name, field)
-        })
+        for (name, field) in fields {
+          limit = model_limit(limits, device, name)
+          is_ignored = limit is some(:ignore)
+          mismatch =
+            model_mismatch(if is_ignored { none } else { limit }, name, field) else continue
+          is_named = limits.any(
+            (pair, _) => pair.1.written == name and ["*", device.name].has(pair.0.written)
+          )
+          if is_ignored
+              and field.seen is not :absent
+              and (is_named or field.recorded is not :absent) {
+            ignored += 1
+          } else {
+            found.push(mismatch)
+          }
+        }
       }
     }
 
@@ -739,7 +815,8 @@ fn model_result(actions: [(Device, Action)], limits: Limits) -> CommandResult {
   }
 
   progress = "{answered} of {actions.size.with_noun("step")} answered"
-  stdout.add("{heading}: {progress}, {mismatches.with_noun("mismatch", "mismatches")}\n")
+  stdout.add("{heading}: {progress}, {mismatches.with_noun("mismatch", "mismatches")}")
+  stdout.add(if ignored == 0 { "\n" } else { ", {ignored.with_noun("difference")} ignored\n" })
   CommandResult { exit_code, stdout }
 }
 

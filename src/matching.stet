@@ -1,8 +1,14 @@
 // Decides which fields of a reply don't match the recording.
 import ./numbers { Number }
+import ./recording { Step }
 import ./replies { Reply, Value }
 import ./tolerances { Entry, Tolerances }
 import ./traces
+
+pub data Comparison {
+  mismatched: List<Text>,  // the recorded fields that are wrong or missing, and then any new ones
+  ignored: List<Text>,     // the fields that differ, but that `ignore` accepts
+}
 
 spec fn is_close_enough(recorded: Number, seen: Number, entry: read Entry?) -> Bool {
   if entry?.rule is some(:within(tolerance)) {
@@ -26,12 +32,19 @@ spec fn agrees(recorded: Value, seen: Value, entry: read Entry?) -> Bool {
   }
 }
 
-pub spec fn field_agrees(name: Str, recorded: Reply, seen: Reply, entry: read Entry?) -> Bool {
+spec fn field_agrees(name: Str, recorded: Reply, seen: Reply, entry: read Entry?) -> Bool {
   match (recorded.fields.get(name), seen.fields.get(name)) {
     (some(wanted), some(got)) => agrees(wanted, got, entry)
     (none, none) => true
     else => false
   }
+}
+
+spec fn is_ignored(name: Str, step: Step, seen: Reply, entry: read Entry?) -> Bool {
+  if not seen.fields.has(name) or (step.request is :unlock(_) and name == "status") { return false }
+  entry is some(given)
+    and given.rule is :ignore
+    and (step.reply.fields.has(name) or given.names_field)
 }
 
 fn matches(recorded: Value, seen: Value, entry: read Entry?) -> Bool {
@@ -75,21 +88,56 @@ fn field_matches(name: Str, recorded: Reply, seen: Reply, entry: read Entry?) ->
   matches(wanted, got, entry)
 }
 
-// Returns the recorded fields that are wrong or missing, and then the ones that weren't recorded.
-pub fn mismatched_fields(
-  instrument: Str,
-  recorded: Reply,
-  seen: Reply,
-  tolerances: Tolerances,
-) -> List<Text> {
+fn ignores(name: Str, step: Step, seen: Reply, entry: read Entry?) -> Bool {
+  given = entry else return false
+  given.rule is :ignore
+    and seen.fields.has(name)
+    and (given.names_field or step.reply.fields.has(name))
+    and not (step.request is :unlock(_) and name == "status")
+}
+
+pub fn compare(step: Step, seen: Reply, tolerances: Tolerances) -> Comparison {
   claim every name: Text {
-    result.has(name) == not field_agrees(name, recorded, seen, tolerances.find(instrument, name))
+    entry = tolerances.find(step.instrument, name)
+    result.mismatched.has(name)
+      == not (is_ignored(name, step, seen, entry) or field_agrees(name, step.reply, seen, entry))
   }
 
-  claim every name: Text { result.count_of(name) <= 1 }
+  // An ignored field counts if it would have been a mismatch with no line at all.
+  claim every name: Text {
+    result.ignored.has(name)
+      == (is_ignored(name, step, seen, tolerances.find(step.instrument, name))
+        and not field_agrees(name, step.reply, seen, none))
+  }
 
-  names = field_names(recorded, seen)
-  names.filter(name => not field_matches(name, recorded, seen, tolerances.find(instrument, name)))
+  claim every name: Text {
+    result.mismatched.count_of(name) <= 1 and result.ignored.count_of(name) <= 1
+  }
+
+  // No tolerance file lets a missing field pass.
+  claim every name, _ in step.reply.fields {
+    if not seen.fields.has(name) { result.mismatched.has(name) }
+  }
+
+  // Nor can `ignore` let an unlock's status change.
+  claim if step.request is :unlock(_)
+      and tolerances.find(step.instrument, "status")?.rule is some(:ignore) {
+    result.mismatched.has("status") == not field_agrees("status", step.reply, seen, none)
+  }
+
+  // A field whose line is `ignore` is first compared as if it had none.
+  differing = field_names(step.reply, seen).filter(name => {
+    not field_matches(name, step.reply, seen, tolerances.find(step.instrument, name))
+  })
+
+  Comparison {
+    mismatched: differing.filter(
+      name => not ignores(name, step, seen, tolerances.find(step.instrument, name))
+    ),
+    ignored: differing.filter(
+      name => ignores(name, step, seen, tolerances.find(step.instrument, name))
+    ),
+  }
 }
 
 fn field_names(recorded: Reply, seen: Reply) -> List<Text> {

@@ -1,8 +1,21 @@
-fn mismatches(instrument: Str, recorded: Str, seen: Str) -> Text {
-  tolerances = Tolerances.parse("psu volts 0.1\npsu amps 10%\ndmm volts 0.001\npsu id text")
-  wanted = Reply.parse(recorded) else panic("the recorded reply is valid")
+import ./passphrases
+import ./recording { Request }
+
+fn compare_under(
+  limits: Str,
+  instrument: Str,
+  take request: Request,
+  recorded: Str,
+  seen: Str,
+) -> Comparison {
+  reply = Reply.parse(recorded) else panic("the recorded reply is valid")
   got = Reply.parse(seen) else panic("the seen reply is valid")
-  mismatched_fields(instrument, wanted, got, tolerances).join(" ")
+  compare(Step { line: 1, instrument, request, reply }, got, Tolerances.parse(limits))
+}
+
+fn mismatches(instrument: Str, recorded: Str, seen: Str) -> Text {
+  limits = "psu volts 0.1\npsu amps 10%\ndmm volts 0.001\npsu id text"
+  compare_under(limits, instrument, :command("READ"), recorded, seen).mismatched.join(" ")
 }
 
 test "a number gets the tolerance of its own instrument and field" {
@@ -45,4 +58,33 @@ test "the mark is only for its own instrument and field" {
 test "fields may come in any order, but none may be missing or new" {
   expect mismatches("psu", "a=1 b=2", "b=2 a=1") == ""
   expect mismatches("psu", "a=1 b=2", "c=3 b=2") == "a c"
+}
+
+test "ignore accepts any value, and counts those that an empty file would refuse" {
+  recorded = `a=1 b=1.0 c=on d=1,2 e=1 f=x`
+  seen = `a=2 b=1 c="on" d=1,2.0 e="1" f=y`
+  expect compare_under("* * ignore\n* f text", "psu", :command("READ"), recorded, seen)
+    == Comparison { mismatched: ["f"], ignored: ["a", "d", "e"] }
+}
+
+test "ignore accepts a new field only if the deciding line names it" {
+  limits = "psu * ignore\npsu fan ignore\n* led ignore\n* hot ignore\npsu hot 1"
+  expect compare_under(limits, "psu", :command("READ"), "", "fan=on led=1 hot=1 error=overheat")
+    == Comparison { mismatched: ["hot", "error"], ignored: ["fan", "led"] }
+}
+
+fn unlock() -> Request { :unlock(passphrases.seal("sesame")) }
+
+test "an unlock's ignored status is compared as if it had no line" {
+  limits = each("* * ignore", "psu status ignore\n* tries ignore\n* * 9")
+  (recorded, seen): (Str, Str) = each(
+    ("status=ok", "status=denied"),
+    ("status=1", "status=2"),
+    ("status=ok", ""),
+    ("", "status=ok"),
+  )
+  expect compare_under(limits, "psu", unlock(), "{recorded} tries=1", "{seen} tries=2")
+    == Comparison { mismatched: ["status"], ignored: ["tries"] }
+  expect compare_under(limits, "psu", unlock(), "status=1", "status=1.0")
+    == Comparison { mismatched: [], ignored: [] }
 }

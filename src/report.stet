@@ -43,11 +43,12 @@ pub fn write(verdict: Verdict, steps: [Step], tolerances: Tolerances, detector: 
   claim start_line.calls.size == mismatch_count(verdict.findings) + Int(verdict.stop is not none)
   claim if verdict.stop is some(stop) { write_stop(index: verdict.answered, stop: stop) called }
   claim write_summary called
-  claim before write_summary(_, outcome, answered, total, mismatches) {
+  claim before write_summary(_, outcome, answered, total, mismatches, ignored) {
     outcome == verdict.outcome()
       and answered == verdict.answered
       and total == steps.size
       and mismatches == mismatch_count(verdict.findings)
+      and ignored == verdict.ignored
   }
 
   var page = Page.new(), mismatches = 0
@@ -69,11 +70,25 @@ pub fn write(verdict: Verdict, steps: [Step], tolerances: Tolerances, detector: 
     write_stop(edit page, verdict.answered, steps[verdict.answered], stop, detector)
   }
 
-  write_summary(edit page, verdict.outcome(), verdict.answered, steps.size, mismatches)
+  write_summary(
+    edit page,
+    verdict.outcome(),
+    verdict.answered,
+    steps.size,
+    mismatches,
+    verdict.ignored,
+  )
   page
 }
 
-fn write_summary(edit page: Page, outcome: Outcome, answered: Int, steps: Int, mismatches: Int) {
+fn write_summary(
+  edit page: Page,
+  outcome: Outcome,
+  answered: Int,
+  steps: Int,
+  mismatches: Int,
+  ignored: Int,
+) {
   page.say(heading(outcome))
   page.say(": ")
   page.say_count(answered)
@@ -81,7 +96,14 @@ fn write_summary(edit page: Page, outcome: Outcome, answered: Int, steps: Int, m
   page.say_count(steps)
   page.say(if steps == 1 { " step answered, " } else { " steps answered, " })
   page.say_count(mismatches)
-  page.say(if mismatches == 1 { " mismatch\n" } else { " mismatches\n" })
+  page.say(if mismatches == 1 { " mismatch" } else { " mismatches" })
+  if ignored > 0 {
+    page.say(", ")
+    page.say_count(ignored)
+    page.say(if ignored == 1 { " difference ignored" } else { " differences ignored" })
+  }
+
+  page.say("\n")
 }
 
 fn start_line(edit page: Page, index: Size, step: Step, detector: Detector) {

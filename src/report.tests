@@ -143,6 +143,18 @@ test "a point is hidden if a passphrase is anywhere in its trace, or runs across
     == ["{start} 30 within 0.1, saw <hidden>"]
 }
 
+test "a malformed reply is never ignored, and the ignored count has thousands commas" {
+  steps = recording.parse("> psu READ\n< psu time=1\n".repeat(1_001))
+  tolerances = Tolerances.parse("* * ignore")
+  seen = List.filled(1_000, copy "time=2".bytes) + [copy "time=2 time=3".bytes]
+  judged = judge(steps, Transcript { replies: seen, stop: none }, tolerances)
+  expect write(judged, steps, tolerances, Detector.new()).text == """
+    step 1001 (line 2001), psu: malformed reply: expected [time=1], saw [time=2 time=3]
+    FAILED: 1,001 of 1,001 steps answered, 1 mismatch, 1,000 differences ignored
+
+    """
+}
+
 table Piece | text: Str {
   letter    | "Q"
   digit     | "7"

@@ -7,9 +7,14 @@ import ./replies
 pub type Rule =
   | within(Tolerance)
   | as_text  // The field is text, even where it reads as a number.
+  | ignore
 
-// `written` has one space between its words, however many the file had.
-pub data Entry { written: Text, rule: Rule }
+pub data Entry {
+  written: Text,  // with one space between its words, however many the file had
+  rule: Rule,
+  names_field: Bool,  // The line has the field's name, and not a *.
+}
+
 pub type Tolerances { by_instrument: Map<Text, Map<Text, Entry>> }
 
 spec fn starts_comment(line: [u8], at: Int) -> Bool {
@@ -33,6 +38,7 @@ spec fn says(line: Line, instrument: Str, field: Str, entry: Entry) -> Bool {
   words.size >= 3
     and words[0] == instrument.bytes
     and words[1] == field.bytes
+    and entry.names_field == (field != "*")
     and words[2..].join(" ") == entry.written.bytes
 }
 
@@ -46,6 +52,7 @@ spec fn Entry.is_as_written(self) -> Bool {
       and rest.trim_start().strip_prefix("+") is some(added)
       and Number.parse(added.trim_start()) == amount
     :as_text => @written == "text"
+    :ignore => @written == "ignore"
   }
 }
 
@@ -79,7 +86,7 @@ pub fn Tolerances.parse(file: [u8]) -> Tolerances {
 
     rule = parse_rule(written) else fail BadLine {
       number,
-      problem: "a tolerance is 0 or more, as in 0.01, 0.5% or 0.5% + 0.001, or the word text",
+      problem: "a tolerance is 0 or more, as in 0.01, 0.5% or 0.5% + 0.001, or the word text or ignore",
     }
 
     edit by_field = by_instrument.get_or_insert(instrument, Map())
@@ -87,7 +94,7 @@ pub fn Tolerances.parse(file: [u8]) -> Tolerances {
       fail BadLine { number, problem: "this field already has a tolerance" }
     }
 
-    by_field[field] = Entry { written, rule }
+    by_field[field] = Entry { written, rule, names_field: field != "*" }
   }
 
   Tolerances { by_instrument }
@@ -107,6 +114,7 @@ fn is_name_or_star(text: Str) -> Bool { text == "*" or replies.is_name(text) }
 
 fn parse_rule(written: Str) -> Rule? {
   if written == "text" { return :as_text }
+  if written == "ignore" { return :ignore }
 
   (digits, after_percent) = written.cut('%')
   first = try parse_size(digits)
@@ -190,6 +198,9 @@ test "a wrong line is refused" {
     "psu amps 1# no blank",
     "psu amps 1\u{a0}# no blank",
     "psu amps # 1",
+    "psu amps IGNORE",
+    "psu amps ignore 1",
+    "psu volts ignore",
     "psu amps -1% + 2",
     "psu amps 1% + -2",
     "psu amps 1% - 2",

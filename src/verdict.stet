@@ -10,7 +10,10 @@ pub type Difference = malformed(List<u8>) | fields(seen: Reply, names: List<Text
 // `index` is the step's position in the recording, from 0.
 pub data Finding { index: Size, difference: Difference }
 
-pub data Verdict { answered: Size, findings: List<Finding>, stop: Stop? }
+pub data Verdict { answered: Size, findings: List<Finding>, ignored: Int, stop: Stop? }
+
+// How one reply differs, if it does, and how many more differences were ignored.
+type Judgment { difference: Difference?, ignored: Size }
 
 pub table Outcome | exit_code: u8 {
   matched         | 0
@@ -18,21 +21,27 @@ pub table Outcome | exit_code: u8 {
   stopped         | 3
 }
 
-fn difference(step: Step, reply: [u8], tolerances: Tolerances) -> Difference? {
+fn judge_reply(step: Step, reply: [u8], tolerances: Tolerances) -> Judgment {
   claim if Reply.parse(reply) is some(seen) {
-    names = matching.mismatched_fields(step.instrument, step.reply, seen, tolerances)
-    if names.is_empty() {
-      result is none
-    } else {
-      result is some(:fields(kept, listed)) and identical(kept, seen) and listed == names
-    }
+    compared = matching.compare(step, seen, tolerances)
+    result.ignored == compared.ignored.size
+      and if compared.mismatched.is_empty() {
+        result.difference is none
+      } else {
+        result.difference is some(:fields(kept, listed))
+          and identical(kept, seen)
+          and listed == compared.mismatched
+      }
   } else {
-    result is some(:malformed(kept)) and kept == reply
+    result.ignored == 0 and result.difference is some(:malformed(kept)) and kept == reply
   }
 
-  seen = Reply.parse(reply) else return :malformed(reply)
-  names = matching.mismatched_fields(step.instrument, step.reply, seen, tolerances)
-  if names.is_empty() { none } else { :fields(seen, names) }
+  seen = Reply.parse(reply) else return Judgment { difference: :malformed(reply), ignored: 0 }
+  matching.Comparison { mismatched, ignored } = matching.compare(step, seen, tolerances)
+  Judgment {
+    difference: if mismatched.is_empty() { none } else { :fields(seen, mismatched) },
+    ignored: ignored.size,
+  }
 }
 
 pub fn judge(steps: [Step], transcript: Transcript, tolerances: Tolerances) -> Verdict {
@@ -43,14 +52,17 @@ pub fn judge(steps: [Step], transcript: Transcript, tolerances: Tolerances) -> V
   // Each answered step that differs has a finding, and no other does.
   claim every index, reply in transcript.replies {
     result.findings.any(finding => finding.index == index)
-      == (difference(steps[index], reply, tolerances) is not none)
+      == (judge_reply(steps[index], reply, tolerances).difference is not none)
   }
 
   // A finding holds its own step's difference, with nothing left out.
   claim every finding in result.findings {
     finding.index < transcript.replies.size
-      and difference(steps[finding.index], transcript.replies[finding.index], tolerances)
-        is some(found)
+      and judge_reply(
+        steps[finding.index],
+        transcript.replies[finding.index],
+        tolerances,
+      ).difference is some(found)
       and identical(finding.difference, found)
   }
 
@@ -59,14 +71,20 @@ pub fn judge(steps: [Step], transcript: Transcript, tolerances: Tolerances) -> V
     result.findings[at - 1].index < result.findings[at].index
   }
 
-  var findings = List<Finding>()
+  // Every ignored difference is counted, whether or not its step has a finding.
+  claim result.ignored == range_list(0, transcript.replies.size)
+    .sum(index => judge_reply(steps[index], transcript.replies[index], tolerances).ignored)
+
+  var findings = List<Finding>(), ignored = 0
   for index, reply in transcript.replies {
-    if difference(steps[index], reply, tolerances) is some(found) {
+    judgment = judge_reply(steps[index], reply, tolerances)
+    ignored += judgment.ignored
+    if take judgment.difference is some(found) {
       findings.push(Finding { index, difference: found })
     }
   }
 
-  Verdict { answered: transcript.replies.size, findings, stop: transcript.stop }
+  Verdict { answered: transcript.replies.size, findings, ignored, stop: transcript.stop }
 }
 
 pub fn Verdict.outcome(self) -> Outcome {
