@@ -242,7 +242,8 @@ fn show_field(edit page: Page, side: Side, step: Step, detector: Detector) {
 fn show_point(edit page: Page, side: Side, index: Int, step: Step, detector: Detector) {
   value = side.value else panic("a field that has a point is there")
   if side.is_unsafe or printable(value.written, step, detector) is none { return page.say(hidden) }
-  show_value(edit page, traces.points(value.written)[index], step, detector)
+  point = traces.point(value.written, index) else panic("the point was compared")
+  show_value(edit page, point, step, detector)
 }
 
 fn show_tolerance(edit page: Page, entry: read Entry?, detector: Detector) {

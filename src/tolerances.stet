@@ -141,6 +141,42 @@ pub fn Tolerances.find(self, instrument: Str, field: Str) -> read Entry? {
     else @line_for("*", "*")
 }
 
+spec fn is_for(line: Line, instrument: Str, field: Str) -> Bool {
+  words = without_comment(line.text).word_list()
+  words.size >= 2 and words[0] == instrument.bytes and words[1] == field.bytes
+}
+
+// The first of these pairs that the file has a line for.
+spec fn deciding_pair(given: [Line], instrument: Str, field: Str) -> (Str, Str)? {
+  pairs: [(Str, Str)] = [(instrument, field), ("*", field), (instrument, "*"), ("*", "*")]
+  pairs.first_where(pair => any line in given { is_for(line, pair.0, pair.1) })
+}
+
+// Where a line stands in the file plays no part.
+pub proof fn most_specific_line_decides(file: [u8], instrument: Str, field: Str) {
+  claim if Tolerances.parse(file) returns tolerances and lines.significant(file) returns given {
+    match tolerances.find(instrument, field) {
+      none => deciding_pair(given, instrument, field) is none
+      some(entry) => deciding_pair(given, instrument, field) is some((first, second))
+        and any line in given { says(line, first, second, entry) }
+    }
+  }
+
+  pair_has_its_line(file, instrument, field)
+  pair_has_its_line(file, "*", field)
+  pair_has_its_line(file, instrument, "*")
+  pair_has_its_line(file, "*", "*")
+}
+
+proof fn pair_has_its_line(file: [u8], instrument: Str, field: Str) {
+  claim if Tolerances.parse(file) returns tolerances and lines.significant(file) returns given {
+    match tolerances.line_for(instrument, field) {
+      none => every line in given { not is_for(line, instrument, field) }
+      some(entry) => any line in given { says(line, instrument, field, entry) }
+    }
+  }
+}
+
 fn Tolerances.line_for(self, instrument: Str, field: Str) -> read Entry? {
   claim result
     == if @by_instrument.get(instrument) is some(by_field) { by_field.get(field) } else { none }

@@ -7,10 +7,14 @@ pub type Comparison =
   | other_size(recorded: Int, seen: Int)
   | out_of_tolerance(count: Int, total: Int, first: Int)  // `first` counts from 0.
 
-pub fn points(written: Str) -> List<Str> { written.split(',').list() }
+spec fn points(written: Str) -> [[u8]] {
+  claim every text in result { text.size <= written.size and is_utf8(text) }
+
+  written.split(',').remaining()
+}
 
 pub spec fn is_trace(written: Str) -> Bool {
-  points(written).size >= 2 and every point in points(written) { Number.parse(point) is not none }
+  points(written).size >= 2 and every text in points(written) { Number.parse(text) is not none }
 }
 
 spec fn is_point_within(recorded: Str, seen: Str, tolerance: Tolerance, at: Int) -> Bool {
@@ -24,6 +28,12 @@ spec fn is_point_within(recorded: Str, seen: Str, tolerance: Tolerance, at: Int)
 pub spec fn agree(recorded: Str, seen: Str, tolerance: Tolerance) -> Bool {
   points(recorded).size == points(seen).size
     and every at in 0..points(recorded).size { is_point_within(recorded, seen, tolerance, at) }
+}
+
+pub fn point(trace: Str, index: Int) -> Str? {
+  claim result == points(trace).get(index)
+
+  trace.split(',').list().get(index)
 }
 
 // Returns none unless both values are traces.
@@ -65,12 +75,19 @@ fn parse(written: Str) -> List<Number>? {
   claim (result is not none) == is_trace(written)
   claim if result is some(parsed) {
     parsed.size == points(written).size
-      and every at, point in points(written) { Number.parse(point) == parsed[at] }
+      and every at, text in points(written) { Number.parse(text) == parsed[at] }
   }
 
   if not written.has(',') { return none }
 
   var parsed = List<Number>()
-  for text in written.split(',') { parsed.push(try Number.parse(text)) }
+  for text in written.split(',') {
+    invariant parsed.size <= points(written).size
+      and _rest.remaining() == points(written)[parsed.size..]
+    invariant every at, number in parsed { Number.parse(points(written)[at]) == number }
+
+    parsed.push(try Number.parse(text))
+  }
+
   parsed
 }
