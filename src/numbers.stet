@@ -2,8 +2,7 @@
 // the edge of its tolerance, since 1.1 - 1.0 is more than 0.1 in binary.
 import big
 
-// Comparing two numbers takes as many digits as their exponents are apart, so a reply of a few
-// bytes mustn't be able to make that distance endless.
+// NOTES.md gives this limit, and the claims' unit below relies on there being one.
 const max_exponent = 9_999
 
 type Exponent = Int where -max_exponent <= it <= max_exponent
@@ -78,37 +77,41 @@ pub spec fn Tolerance.covers(self, recorded: Number, seen: Number) -> Bool {
 pub fn Number.equals(self, other: Number) -> Bool {
   claim result == (other.exact() == @exact())
 
-  differ_by_at_most(self, other, big.Integer.from_int(0), 0)
+  if self == other { return true }
+  sign_of_sum([@term(), other.term().negated()]) == 0
 }
 
 pub fn Tolerance.allows(self, recorded: Number, seen: Number) -> Bool {
   claim result == @covers(recorded, seen)
 
+  spec difference = magnitude(seen.exact() - recorded.exact())
   match self {
-    :absolute(amount) => differ_by_at_most(recorded, seen, amount.digits, amount.exponent)
+    :absolute(amount) => differ_by_at_most(recorded, seen, [amount.term()])
     :percent(share) => {
-      (limit, exponent) = percentage_of(recorded, share)
-      proof scaling_keeps_order(
-        magnitude(seen.exact() - recorded.exact()),
-        units(limit.value(), exponent),
-        units(100, 0),
-      )
-      differ_by_at_most(recorded, seen, limit, exponent)
+      part = percentage_of(recorded, share)
+      proof scaling_keeps_order(difference, part.exact(), units(100, 0))
+      differ_by_at_most(recorded, seen, [part])
     }
     :sum(share, amount) => {
-      (part, exponent) = percentage_of(recorded, share)
-      common = min(exponent, amount.exponent)
-      limit = rescaled(part, exponent, common).add(rescaled(amount.digits, amount.exponent, common))
-      differ_by_at_most(recorded, seen, limit, common)
+      part = percentage_of(recorded, share)
+      proof scaling_keeps_order(difference - amount.exact(), part.exact(), units(100, 0))
+      differ_by_at_most(recorded, seen, [part, amount.term()])
     }
   }
 }
 
-// Returns the digits and the exponent of a percentage of a number's size.
-fn percentage_of(whole: Number, share: Number) -> (big.Integer, Int) {
-  claim -places <= result.1 <= places
-  claim units(result.0.value(), result.1) * units(100, 0)
-    == magnitude(whole.exact()) * share.exact()
+// A number in a calculation, whose exponent may be as far out as a percentage's.
+type Term { digits: big.Integer, exponent: Place }
+type Place = Int where -places <= it <= places
+
+spec fn Term.exact(self) -> Int { units(@digits.value(), @exponent) }
+spec fn sum_of(terms: [Term]) -> Int { terms.sum(term => term.exact()) }
+
+fn Number.term(self) -> Term { Term { digits: @digits, exponent: @exponent } }
+fn Term.negated(self) -> Term { Term { digits: @digits.neg(), exponent: @exponent } }
+
+fn percentage_of(whole: Number, share: Number) -> Term {
+  claim result.exact() * units(100, 0) == magnitude(whole.exact()) * share.exact()
 
   proof percentage_in_units(
     whole.digits.value(),
@@ -116,23 +119,77 @@ fn percentage_of(whole: Number, share: Number) -> (big.Integer, Int) {
     share.digits.value(),
     share.exponent,
   )
-  (whole.digits.abs().mul(share.digits), whole.exponent + share.exponent - 2)
+  Term {
+    digits: whole.digits.abs().mul(share.digits),
+    exponent: whole.exponent + share.exponent - 2,
+  }
 }
 
-// Returns whether a and b are no more than limit × 10^exponent apart.
-fn differ_by_at_most(a: Number, b: Number, limit: big.Integer, exponent: Int) -> Bool {
-  require -places <= exponent <= places
-  claim result == (magnitude(b.exact() - a.exact()) <= units(limit.value(), exponent))
+fn differ_by_at_most(a: Number, b: Number, limit: [Term]) -> Bool {
+  require limit.size <= 2
+  claim result == (magnitude(b.exact() - a.exact()) <= sum_of(limit))
 
-  common = min(exponent, min(a.exponent, b.exponent))
-  difference = rescaled(b.digits, b.exponent, common).sub(rescaled(a.digits, a.exponent, common))
-  allowed = rescaled(limit, exponent, common)
-  proof scaling_keeps_order(
-    magnitude(difference.value()),
-    allowed.value(),
-    big.power(10, common + places),
-  )
-  difference.abs().compare(allowed) <= 0
+  sign_of_sum(limit + [a.term(), b.term().negated()]) >= 0
+    and sign_of_sum(limit + [b.term(), a.term().negated()]) >= 0
+}
+
+// Adds from the highest exponent down, and stops when the rest can't change the sign. The whole of
+// 1e9999 - 1 has thousands of digits, which is too slow for each point of a trace.
+fn sign_of_sum(take terms: List<Term>) -> Int {
+  require terms.size <= 10
+  claim (result < 0) == (sum_of(old terms) < 0) and (result == 0) == (sum_of(old terms) == 0)
+
+  spec unsorted = terms
+  terms.sort_by(term => -term.exponent)
+  prove sum_of(terms) == sum_of(unsorted) by {
+    permutation_sum(terms, unsorted, term => term.exact())
+  }
+
+  var total = Term { digits: big.Integer.from_int(0), exponent: 0 }
+  for at, term in terms {
+    invariant total.exact() == sum_of(terms[..at])
+
+    if terms[at..].all(later => total.dwarfs(later)) {
+      prove sum_of(terms) == total.exact() + sum_of(terms[at..])
+      proof small_terms_add_up(terms[at..], magnitude(total.exact()))
+      break
+    }
+
+    total = total.plus(term)
+  }
+
+  proof scaling_keeps_order(total.digits.value(), 0, big.power(10, total.exponent + places))
+  proof scaling_keeps_order(0, total.digits.value(), big.power(10, total.exponent + places))
+  total.digits.sign()
+}
+
+fn Term.dwarfs(self, other: Term) -> Bool {
+  claim if result { 10 * magnitude(other.exact()) < magnitude(@exact()) }
+
+  if @digits.is_zero() { return false }
+
+  bits = other.digits.magnitude.bit_length()
+  if @exponent - other.exponent <= bits { return false }
+
+  proof higher_place_dwarfs(@digits.value(), @exponent, other.digits.value(), other.exponent, bits)
+  true
+}
+
+fn Term.plus(self, other: Term) -> Term {
+  claim result.exact() == @exact() + other.exact()
+
+  if @digits.is_zero() { return other }
+
+  exponent = min(@exponent, other.exponent)
+  digits = if @exponent == other.exponent {
+    @digits.add(other.digits)
+  } else if @exponent > other.exponent {
+    rescaled(@digits, @exponent, exponent).add(other.digits)
+  } else {
+    rescaled(other.digits, other.exponent, exponent).add(@digits)
+  }
+
+  Term { digits, exponent }
 }
 
 // Returns the digits that give the same number with a lower exponent.
@@ -149,6 +206,35 @@ proof fn powers_multiply(m: Int, n: Int) {
   claim big.power(10, m) * big.power(10, n) == big.power(10, m + n)
 
   if m > 0 { powers_multiply(m - 1, n) }
+}
+
+proof fn small_terms_add_up(terms: [Term], bound: Int) {
+  require 1 <= terms.size <= 10, every term in terms { 10 * magnitude(term.exact()) < bound }
+  claim magnitude(sum_of(terms)) < bound
+
+  most = (bound - 1) / 10
+  sum_bounds(terms, term => term.exact(), -most, most)
+}
+
+proof fn higher_place_dwarfs(high: Int, high_place: Int, low: Int, low_place: Int, bits: Int) {
+  require high != 0, bits >= 0, magnitude(low) < big.power(2, bits)
+  require low_place >= -places, high_place - low_place > bits
+  claim 10 * magnitude(units(low, low_place)) < magnitude(units(high, high_place))
+
+  gap = high_place - low_place
+  scale = big.power(10, low_place + places)
+  tens_outgrow_twos(bits, gap - 1)
+  powers_multiply(gap, low_place + places)
+  prove 10 * magnitude(low) < big.power(10, gap)
+  scaling_keeps_order(big.power(10, gap), 10 * magnitude(low), scale)
+  scaling_keeps_order(1, magnitude(high), big.power(10, high_place + places))
+}
+
+proof fn tens_outgrow_twos(m: Int, n: Int) {
+  require 0 <= m <= n
+  claim big.power(2, m) <= big.power(10, n)
+
+  if m > 0 { tens_outgrow_twos(m - 1, n - 1) }
 }
 
 proof fn scaling_keeps_order(a: Int, b: Int, factor: Int) {

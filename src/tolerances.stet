@@ -131,7 +131,10 @@ fn parse_size(text: Str) -> Number? {
 }
 
 // Returns the tolerance as the report shows it, with one space on each side of a sum's +.
-pub fn Entry.shown(self) -> Text { @written.replace(" ", "").replace("%+", "% + ") }
+pub fn Entry.shown(self) -> Text {
+  if @rule is not :within(:sum(_, _)) { return @written }
+  @written.replace(" ", "").replace("%+", "% + ")
+}
 
 // Returns the one line that decides a field.
 pub fn Tolerances.find(self, instrument: Str, field: Str) -> read Entry? {

@@ -73,3 +73,8 @@ assert replay(steps, 2, [("scope", "*")]).splitlines()[:2] == [
     "first at point 1000000: expected 999.25 within 0.5, saw 999.76",
     "step 4 (line 7), scope: wave: expected 1,000,000 points, saw 999,999",
 ]
+
+# Points that are as far from each other, and from their tolerance, as numbers can be.
+huge, tiny = ("wave=" + ",".join([point] * 10 * COUNT) for point in ("1e9999", "1e-9999"))
+report = replay([("scope", "CURVE?", huge, tiny), ("scope", "CURVE?", tiny, huge)], 2, [("*", "*")])
+assert report.count("1,000,000 of 1,000,000 points") == 2
