@@ -222,12 +222,8 @@ proof fn higher_place_dwarfs(high: Int, high_place: Int, low: Int, low_place: In
   claim 10 * magnitude(units(low, low_place)) < magnitude(units(high, high_place))
 
   gap = high_place - low_place
-  scale = big.power(10, low_place + places)
   tens_outgrow_twos(bits, gap - 1)
   powers_multiply(gap, low_place + places)
-  prove 10 * magnitude(low) < big.power(10, gap)
-  scaling_keeps_order(big.power(10, gap), 10 * magnitude(low), scale)
-  scaling_keeps_order(1, magnitude(high), big.power(10, high_place + places))
 }
 
 proof fn tens_outgrow_twos(m: Int, n: Int) {
