@@ -2,7 +2,7 @@
 // the edge of its tolerance, since 1.1 - 1.0 is more than 0.1 in binary.
 import big
 
-// NOTES.md gives this limit, and the claims' unit below relies on there being one.
+// This bounds the digits that a comparison can take, and gives the claims a smallest unit.
 const max_exponent = 9_999
 
 type Exponent = Int where -max_exponent <= it <= max_exponent

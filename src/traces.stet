@@ -39,6 +39,7 @@ pub fn point(trace: Str, index: Int) -> Str? {
 // Returns none unless both values are traces.
 pub fn compare(recorded: Str, seen: Str, tolerance: Tolerance) -> Comparison? {
   claim (result is not none) == (is_trace(recorded) and is_trace(seen))
+  claim if recorded.starts_with(`"`) or seen.starts_with(`"`) { result is none }
   claim if result is some(comparison) {
     (comparison is :matched) == agree(recorded, seen, tolerance)
   }
@@ -63,6 +64,17 @@ pub fn compare(recorded: Str, seen: Str, tolerance: Tolerance) -> Comparison? {
 
   var count = 0, first = 0
   for at in 0..wanted.size {
+    invariant count
+      == range_list(0, at).count(earlier => not is_point_within(recorded, seen, tolerance, earlier))
+    invariant if count > 0 {
+      0 <= first < at and not is_point_within(recorded, seen, tolerance, first)
+    }
+
+    invariant every earlier in 0..(if count == 0 { at } else { first }) {
+      is_point_within(recorded, seen, tolerance, earlier)
+    }
+
+    prove is_point_within(recorded, seen, tolerance, at) == tolerance.covers(wanted[at], got[at])
     if tolerance.allows(wanted[at], got[at]) { continue }
     if count == 0 { first = at }
     count += 1
