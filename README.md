@@ -77,8 +77,8 @@ included. One line alone decides a field, whatever the order of the file: the fi
 `psu volts`, `* volts`, `psu *` and `* *`. The same pair twice is refused, and so is `ch*`.
 
 **A numeric default also loosens error codes and unquoted versions, unless they have a line of their
-own.** Under `* * 1%`, `error=-113` matches `-114`, and `firmware=1.10` matches `1.11`. Lines such as
-`* error 0` and `* firmware text` keep them exact.
+own.** Under `* * 1%`, `error=-113` matches `-114`, and `firmware=1.10` matches `1.11`. Lines such
+as `* error 0` and `* firmware text` keep them exact.
 
 ### Traces
 A trace is an unquoted value of two or more numbers parted by commas, with nothing else in it, such
@@ -142,7 +142,7 @@ Nothing but the report and the usage goes to standard output.
 - The proof is about each quotation by itself, and about whole passphrases. It relies on `quote`
   being the only method in src/pages.stet that takes outside text.
 - Only tested: hiding a part of a passphrase, an escaped one, one with other punctuation, one that
-  runs across fields, and the reply to an unlock, and that no command is shown.
+  runs across fields or a trace's points, and the reply to an unlock, and that no command is shown.
 - The compiler checks that only src/passphrases.stet can read a parsed passphrase, and that errors
   are printed only for wrong options or from main's `Failure`, whose only free text is proved to be
   the error from connecting to the bus.
@@ -160,14 +160,20 @@ stops early only if the bus gave no reply, or at a command for a locked instrume
 unlock was answered with `status=ok`.
 - Only tested: that a recording with a command before its unlock is refused before anything is sent.
 
-**Matching.** Proved: two numbers match exactly when they're within the tolerance that the file
-gives for that instrument and field, or equal if it gives none. Text matches only the same text, and
-a missing or extra field is a mismatch. A field is compared as text if the file marks it so, and two
-of its unquoted values then match only if they're written the same. Reading a reply leaves out
-nothing but blanks. A number has the value that was written, and any decimal of up to 5,000
-characters, with its last digit's place from 1e-9999 to 1e9999, is read as a number unless it's in
-quotes or marked as text.
+**Matching.** Proved: each field is judged by its one most specific line, whatever the order of the
+file. Two numbers match exactly when they're within that line's tolerance, edge included, or equal
+if there's no line. Under a numeric line, two traces match exactly when they have as many points,
+and each is within the tolerance. A value in quotes is never a trace. Unless it's ignored, other
+text matches only the same text, and an extra field is a mismatch. A field is compared as text if
+its line marks it so, and two of its unquoted values then match only if they're written the same.
+Reading a reply leaves out nothing but blanks. A number has the value that was written, and any
+decimal of up to 5,000 characters, with its last digit's place from 1e-9999 to 1e9999, is read as a
+number unless it's in quotes or marked as text.
 - Only tested: where a reply is divided into fields, and which text a value in quotes stands for.
+
+**Ignoring.** Proved: `ignore` accepts just what "Ignored fields" says, and so never a missing
+field, a malformed reply or a changed `status` for an unlock. The count that the last line is given
+is exactly that of the accepted fields that would have been mismatches with no line.
 
 **The verdict.** Proved: the replies that are judged are exactly those that came. Each step that
 differs is found once, in order, with the reply that was seen and each mismatched field once. The
