@@ -30,6 +30,13 @@ pub spec fn agree(recorded: Str, seen: Str, tolerance: Tolerance) -> Bool {
     and every at in 0..points(recorded).size { is_point_within(recorded, seen, tolerance, at) }
 }
 
+pub proof fn quoted_value_is_no_trace(written: Str) {
+  require written.starts_with(`"`)
+  claim not is_trace(written)
+
+  prove points(written)[0].starts_with(`"`)
+}
+
 pub fn point(trace: Str, index: Int) -> Str? {
   claim result == points(trace).get(index)
 
@@ -39,7 +46,6 @@ pub fn point(trace: Str, index: Int) -> Str? {
 // Returns none unless both values are traces.
 pub fn compare(recorded: Str, seen: Str, tolerance: Tolerance) -> Comparison? {
   claim (result is not none) == (is_trace(recorded) and is_trace(seen))
-  claim if recorded.starts_with(`"`) or seen.starts_with(`"`) { result is none }
   claim if result is some(comparison) {
     (comparison is :matched) == agree(recorded, seen, tolerance)
   }
