@@ -1,9 +1,12 @@
 # Notes
 
 ## Open questions
-- Should a missing field lose its `within` even if its line is numeric? The ticket says "no
-  `within`" among the rules for `ignore`, so only an ignored field is reported that way. One with a
-  numeric line still gets `expected 5 within 0.1, saw <no such field>`.
+- Is it right that `--drift` gives way to rule 1? The ticket doesn't mention passphrases. A line
+  with a hidden value gets no drift, since `expected 1, saw <hidden>, off by +4710` gives away the
+  PIN 4711.
+- Should a drift also be left out if it spells a passphrase, though both its values are shown? It
+  is, so `expected 0, saw 4.711E3` doesn't end with the PIN 4711. But a reader who notices the gap
+  can do the subtraction, and learn that a passphrase is in the answer, even if it's there by chance.
 
 ## Rules that must always hold
 1. My passphrases never appear in the report, on the terminal or in an error, even when an unlock
@@ -21,6 +24,10 @@
    that exists of `psu volts`, `* volts`, `psu *` and `* *`.
 9. Every difference that `ignore` accepts is counted. It never accepts a missing field, a malformed
    reply or a changed `status` for an unlock.
+10. A drift that's shown is the seen number minus the recorded one, exactly, rounded away from zero
+    to six significant digits.
+11. `--drift` only adds to the ends of mismatch lines. It changes nothing that's sent, no count and
+    no exit code.
 
 ## Other rules
 - The user names the fakes, by `--fakes` or `--bus`. They're never made from the recording unasked,
@@ -51,11 +58,15 @@
 - The two traces of a mismatch are hidden separately. How many points they have, how many are out of
   tolerance and where the first is are the report's own numbers, and are shown even then.
 - A mismatch in a field that's marked as `text` is reported as for any text, with no `within`.
+- A missing field whose line is numeric keeps its `within`.
 - A number has at most 5,000 digits, and its last digit's place is from 1e-9999 to 1e9999. Anything
   beyond that is compared as text.
 - Passphrases in the fakes' log are hidden too.
 - The report's own words and numbers are never hidden, even if a passphrase is `step` or `12`, since
-  a gap in a known sentence would give it away. Only text from a file or the bus is hidden.
+  a gap in a known sentence would give it away. Only text from a file or the bus is hidden, and a
+  drift, which can be a reply's number in another spelling.
+- A drift that can't be shown is left out, with no `off by <hidden>`, which would tell that a hidden
+  value is a number.
 - After the unlock step, a text value is shown unless a passphrase is recognized in it.
 - A short PIN may hide a reading, as `0000` hides `5.0000`. A hidden reading costs less than a
   printed PIN.
