@@ -1,5 +1,7 @@
 // Exact decimal numbers, and the rule for how far one may drift. Floats would misjudge a reading on
 // the edge of its tolerance, since 1.1 - 1.0 is more than 0.1 in binary.
+part drift
+
 import big
 
 // This bounds the digits that a comparison can take, and gives the claims a smallest unit.

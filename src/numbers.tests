@@ -107,3 +107,82 @@ test "a sum's edge is the percentage plus the amount" (start: i16, share: u8, am
   expect is_within_sum("{share}", hundredths(amount), hundredths(start), seen)
     == (drift.abs() <= edge)
 }
+
+fn drift_of(recorded: Str, seen: Str) -> Text {
+  drift_between(number(recorded), number(seen)) else "none"
+}
+
+test drift_of {
+  "0.250", "0.262"                       => "+0.012"
+  "5.000", "4.900"                       => "-0.1"
+  "-113", "-222"                         => "-109"
+  "+2.5E-01", "-.25"                     => "-0.5"
+  "0", "1.2E3"                           => "+1200"
+  "10000000000.0000", "10000000000.0012" => "+0.0012"
+  "0", "0.0100000001"                    => "+0.0100001"
+  "0", "-1.2345601"                      => "-1.23457"
+  "0", "1.2345600000000000000000000000"  => "+1.23456"
+  "0", "1.2345600000000000000000000001"  => "+1.23457"
+  "0", "0.0001"                          => "+0.0001"
+  "0", "-0.00009999"                     => "-9.999e-5"
+  "0", "0.00009999991"                   => "+0.0001"
+  "0", "100000"                          => "+100000"
+  "0", "999999"                          => "+999999"
+  "0", "999999.1"                        => "+1e6"
+  "0", "1000000.1"                       => "+1.00001e6"
+  "+1.25E-12", "+1.31E-12"               => "+6e-14"
+  "5.002", "+9.9E+37"                    => "+9.9e37"
+  "1e-9999", "1e9999"                    => "+1e9999"
+  "1e9999", "-1e-9999"                   => "-1.00001e9999"
+  "0e9999", "1e-9999"                    => "+1e-9999"
+  "1e9999", "0e-9999"                    => "-1e9999"
+  "-9e9999", "9e9999"                    => "+1.8e10000"
+  "1.0", "1"                             => "none"
+  "0e9999", "-0e-9999"                   => "none"
+}
+
+// Rounds and spells a drift from the whole difference's digits, as one would on paper.
+fn drift_on_paper(difference: big.Integer, exponent: Int) -> Text {
+  if difference.is_zero() { return "none" }
+
+  all = difference.abs().decimal() + "000000"
+  head = all[..6].to_int() else panic("these are digits")
+  kept = "{head + Int(all[6..].bytes.any(digit => digit != '0'))}"
+  before_point = all.size - 6 + exponent + (kept.size - 6)
+  (mantissa, ending): (Text, Text) = match before_point {
+    -3..=0 => ("0.{"0".repeat(-before_point)}{kept}", "")
+    1..=6 => ("{kept[..before_point]}.{kept[before_point..]}", "")
+    else => ("{kept[..1]}.{kept[1..]}", "e{before_point - 1}")
+  }
+
+  var shown: Str = mantissa
+  while shown.ends_with("0") { shown = shown[..shown.size - 1] }
+  "{if difference.negative { "-" } else { "+" }}{shown.trim_suffix(".")}{ending}"
+}
+
+// Runs of zeros and nines make the borrows and carries that rounding could get wrong.
+table Run | digits: Str {
+  zero    | "0"
+  one     | "1"
+  five    | "5"
+  nine    | "9"
+  zeros   | "00000"
+  nines   | "99999"
+}
+
+type Shift = Int where 0 <= it <= 40
+data Drawn { is_negative: Bool, runs: List<Run>, shift: Shift }
+
+fn Drawn.digits(self) -> Text {
+  "{if @is_negative { "-" } else { "" }}0{@runs.map(run => run.digits).join("")}"
+}
+
+test "a drift is the one that's worked out on paper" (recorded: Drawn, seen: Drawn) {
+  from = try big.Integer.parse_decimal(recorded.digits() + "0".repeat(recorded.shift))
+  to = try big.Integer.parse_decimal(seen.digits() + "0".repeat(seen.shift))
+  lowest = each(-45, -20, 0)
+  expect drift_of(
+    "{recorded.digits()}e{lowest + recorded.shift}",
+    "{seen.digits()}e{lowest + seen.shift}",
+  ) == drift_on_paper(to.sub(from), lowest)
+}
