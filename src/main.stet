@@ -1,5 +1,5 @@
-// busreplay RECORDING TOLERANCES --fakes LOG
-// busreplay RECORDING TOLERANCES --bus HOST:PORT [--timeout 10s]
+// busreplay RECORDING TOLERANCES --fakes LOG [--drift]
+// busreplay RECORDING TOLERANCES --bus HOST:PORT [--timeout 10s] [--drift]
 import cli
 import error
 import io
@@ -49,6 +49,7 @@ data Options {
   fakes: cli.File?,        // use built-in fakes, which answer as this log does
   bus: settings.Peer?,     // use the controller or simulator at this address
   timeout: Timeout = 10s,  // how long to wait for each reply from --bus
+  drift: Bool,             // say how far off each mismatched number is
 } where (fakes is none) != (bus is none), "give either --fakes or --bus"
 
 type Timeout = Duration where it > 0s, "must be more than 0s"
@@ -124,7 +125,7 @@ fn run(options: Options) -> verdict.Outcome {
       }
   }
 
-  claim before report.write(judged, steps, tolerances, _) {
+  claim before report.write(judged, steps, tolerances, _, _) {
     any verdict.judge(judged_steps, _, limits) returned found {
       identical(found, judged) and identical(judged_steps, steps) and identical(limits, tolerances)
     }
@@ -158,7 +159,7 @@ fn run(options: Options) -> verdict.Outcome {
   }
 
   judged = verdict.judge(steps, transcript, tolerances)
-  page = report.write(judged, steps, tolerances, detector)
+  page = report.write(judged, steps, tolerances, detector, options.drift)
   io.write_stdout(page.text) catch _ { fail Failure.output_lost }
   judged.outcome()
 }

@@ -172,11 +172,11 @@ test "a damaged recording never shows its passphrase" (position: u16, new_byte: 
   })
 }
 
-fn replay_on_fakes(recorded: Str, limits: Str, log: Str) -> CommandResult {
+fn replay_on_fakes(recorded: Str, limits: Str, log: Str, options: Str = "") -> CommandResult {
   files: [(Str, [u8])] = [("session", recorded), ("limits", limits), ("log", log)]
   var ran = CommandResult {}
   scenarios.run(main, autostart: false, files: files, () => {
-    ran = run_command("session limits --fakes log")
+    ran = run_command("session limits --fakes log {options}")
   })
 
   ran
@@ -435,6 +435,164 @@ test "ignore doesn't accept a refused unlock" with scenarios {
   ) == CommandResult { exit_code: 3, stdout }
 }
 
+test "--drift says how far off each number is, with or without a tolerance" with scenarios {
+  recorded = "> psu MEASURE\n< psu volts=5.000 amps=0.250 mode=CV temp=40 trips=3"
+  limits = "psu volts 0.01\npsu amps 2%\npsu temp 1"
+  log = "> psu MEASURE\n< psu volts=4.900 amps=0.262 mode=CC temp=41 trips=5"
+  with_drift = """
+    step 1 (line 1), psu: volts: expected 5.000 within 0.01, saw 4.900, off by -0.1
+    step 1 (line 1), psu: amps: expected 0.250 within 2%, saw 0.262, off by +0.012
+    step 1 (line 1), psu: mode: expected CV, saw CC
+    step 1 (line 1), psu: trips: expected 3, saw 5, off by +2
+    FAILED: 1 of 1 step answered, 4 mismatches
+
+    """
+  without = """
+    step 1 (line 1), psu: volts: expected 5.000 within 0.01, saw 4.900
+    step 1 (line 1), psu: amps: expected 0.250 within 2%, saw 0.262
+    step 1 (line 1), psu: mode: expected CV, saw CC
+    step 1 (line 1), psu: trips: expected 3, saw 5
+    FAILED: 1 of 1 step answered, 4 mismatches
+
+    """
+  expect replay_on_fakes(recorded, limits, log, "--drift")
+    == CommandResult { exit_code: 1, stdout: with_drift }
+  expect replay_on_fakes(recorded, limits, log) == CommandResult { exit_code: 1, stdout: without }
+}
+
+test "--drift may come first, and takes any spelling of a number" with scenarios {
+  stdout = """
+    step 1 (line 1), dmm: a: expected -10 within 0.5% + 0.001, saw -9.9489, off by +0.0511
+    step 1 (line 1), dmm: b: expected 1.0 within 0.05, saw 1.1, off by +0.1
+    step 1 (line 1), dmm: c: expected +2.5E-01, saw -.25, off by -0.5
+    step 1 (line 1), dmm: d: expected 0, saw 1.2E3, off by +1200
+    step 1 (line 1), dmm: e: expected -113, saw -222, off by -109
+    step 1 (line 1), dmm: f: expected 10000000000.0000, saw 10000000000.0012, off by +0.0012
+    FAILED: 1 of 1 step answered, 6 mismatches
+
+    """
+  with_demo(() => {
+    write_file("session", "> dmm READ\n< dmm a=-10 b=1.0 c=+2.5E-01 d=0 e=-113 f=10000000000.0000")
+    write_file("limits", "dmm a 0.5% + 0.001\ndmm b 0.05")
+    write_file("new", "> dmm READ\n< dmm a=-9.9489 b=1.1 c=-.25 d=1.2E3 e=-222 f=10000000000.0012")
+    expect run_command("--drift session limits --fakes new")
+      == CommandResult { exit_code: 1, stdout }
+  })
+}
+
+test "a drift is rounded away from zero" with scenarios {
+  stdout = """
+    step 1 (line 1), dmm: a: expected 0 within 0.01, saw 0.0100000001, off by +0.0100001
+    step 1 (line 1), dmm: b: expected 0, saw -1.2345601, off by -1.23457
+    step 1 (line 1), dmm: c: expected 0, saw 0.0001, off by +0.0001
+    step 1 (line 1), dmm: d: expected 0, saw -0.00009999, off by -9.999e-5
+    step 1 (line 1), dmm: e: expected 0, saw 0.00009999991, off by +0.0001
+    step 1 (line 1), dmm: f: expected 0, saw 999999, off by +999999
+    step 1 (line 1), dmm: g: expected 0, saw 999999.1, off by +1e6
+    FAILED: 1 of 1 step answered, 7 mismatches
+
+    """
+  expect replay_on_fakes(
+    "> dmm READ\n< dmm a=0 b=0 c=0 d=0 e=0 f=0 g=0",
+    "dmm a 0.01",
+    "> dmm READ\n< dmm a=0.0100000001 b=-1.2345601 c=0.0001 d=-0.00009999 e=0.00009999991 f=999999 g=999999.1",
+    "--drift",
+  ) == CommandResult { exit_code: 1, stdout }
+}
+
+test "a very small or large drift has an exponent" with scenarios {
+  stdout = """
+    step 1 (line 1), dmm: amps: expected +1.25E-12 within 2%, saw +1.31E-12, off by +6e-14
+    step 1 (line 1), dmm: volts: expected 5.002 within 2%, saw +9.9E+37, off by +9.9e37
+    step 1 (line 1), dmm: a: expected 1e-9999 within 2%, saw 1e9999, off by +1e9999
+    step 1 (line 1), dmm: b: expected 1e9999 within 2%, saw -1e-9999, off by -1.00001e9999
+    FAILED: 1 of 1 step answered, 4 mismatches
+
+    """
+  expect replay_on_fakes(
+    "> dmm READ\n< dmm amps=+1.25E-12 volts=5.002 a=1e-9999 b=1e9999",
+    "* * 2%",
+    "> dmm READ\n< dmm amps=+1.31E-12 volts=+9.9E+37 a=1e9999 b=-1e-9999",
+    "--drift",
+  ) == CommandResult { exit_code: 1, stdout }
+}
+
+test "a trace's drift is for the point that its line names" with scenarios {
+  stdout = """
+    step 1 (line 1), scope: wave: 2 of 4 points out of tolerance, first at point 2: expected 0.52 within 0.01, saw 0.55, off by +0.03
+    step 2 (line 3), scope: wave: expected 3 points, saw 2
+    step 3 (line 5), scope: size: expected 1,2, saw 1,3
+    FAILED: 3 of 3 steps answered, 3 mismatches
+
+    """
+  expect replay_on_fakes(
+    "> scope WAVE 1\n< scope wave=0,0.52,-1.0,2\n> scope WAVE 2\n< scope wave=1,2,3\n> scope SIZE\n< scope size=1,2",
+    "scope wave 0.01",
+    "> scope WAVE 1\n< scope wave=0.01,0.55,-1.0,9\n> scope WAVE 2\n< scope wave=1,2\n> scope SIZE\n< scope size=1,3",
+    "--drift",
+  ) == CommandResult { exit_code: 1, stdout }
+}
+
+test "text, and a missing or unexpected field, have no drift" with scenarios {
+  stdout = """
+    step 1 (line 1), psu: firmware: expected 1.10, saw 1.11
+    step 1 (line 1), psu: build: expected "7", saw "8"
+    step 1 (line 1), psu: volts: expected 5 within 0.1, saw NaN
+    step 1 (line 1), psu: amps: expected 1 within 0.1, saw <no such field>
+    step 1 (line 1), psu: fan: expected <no such field>, saw 1200
+    FAILED: 1 of 1 step answered, 5 mismatches, 1 difference ignored
+
+    """
+  expect replay_on_fakes(
+    "> psu INFO\n< psu firmware=1.10 build=\"7\" volts=5 amps=1 time=10",
+    "* * 0.1\n* firmware text\n* time ignore",
+    "> psu INFO\n< psu firmware=1.11 build=\"8\" volts=NaN time=99 fan=1200",
+    "--drift",
+  ) == CommandResult { exit_code: 1, stdout }
+}
+
+test "a replay that stops still shows its drifts" with scenarios {
+  stdout = """
+    step 1 (line 1), dmm: volts: expected 5 within 0.1, saw 5.25, off by +0.25
+    step 2 (line 3), awg: there is no fake instrument with that name
+    STOPPED: 1 of 2 steps answered, 1 mismatch
+
+    """
+  expect replay_on_fakes(
+    "> dmm READ\n< dmm volts=5\n> awg READ\n< awg hertz=50",
+    "* * 0.1",
+    "> dmm READ\n< dmm volts=5.25",
+    "--drift",
+  ) == CommandResult { exit_code: 3, stdout }
+}
+
+test "a drift never gives away a PIN" with scenarios {
+  start = "> psu UNLOCK 4711\n< psu status=ok tries="
+  stdout = """
+    step 1 (line 1), psu: tries: expected <hidden>, saw <hidden>
+    step 2 (line 3), psu: last: expected 1, saw <hidden>
+    step 2 (line 3), psu: key: expected <hidden>, saw 1
+    step 2 (line 3), psu: echo: expected 0, saw +4.711E+03
+    step 2 (line 3), psu: count: expected 1, saw 3, off by +2
+    FAILED: 2 of 2 steps answered, 5 mismatches
+
+    """
+  expect replay_on_fakes(
+    "{start}0\n> psu HISTORY\n< psu last=1 key=4711 echo=0 count=1",
+    "",
+    "{start}3\n> psu HISTORY\n< psu last=4711 key=1 echo=+4.711E+03 count=3",
+    "--drift",
+  ) == CommandResult { exit_code: 1, stdout }
+}
+
+test "the usage gives --drift" with scenarios {
+  with_demo(() => {
+    expect run_command("--help").stdout.lines().any(line => {
+      line.contains("--drift") and line.ends_with("say how far off each mismatched number is")
+    })
+  })
+}
+
 test "a report that can't be written isn't a pass" with scenarios {
   with_demo(() => {
     process = start_command("session limits --fakes session")
@@ -477,6 +635,7 @@ fn replay_over_tcp(
   script: [(Str, Str)],
   hangs_up: Bool = false,
   recorded: Str = three_steps,
+  options: Str = "",
 ) -> CommandResult {
   files: [(Str, [u8])] = [("session", recorded), ("limits", "dmm volts 1%")]
   var ran = CommandResult {}
@@ -486,7 +645,7 @@ fn replay_over_tcp(
     files: files,
     beside: () => play_controller(script, hangs_up),
     () => {
-      ran = run_command("session limits --bus 127.0.0.1:5025 --timeout 5s")
+      ran = run_command("session limits --bus 127.0.0.1:5025 --timeout 5s {options}")
     },
   )
   ran
@@ -621,6 +780,21 @@ test "a malformed reply is one mismatch, and the replay goes on" with scenarios 
   ]) == CommandResult { exit_code: 1, stdout }
 }
 
+test "over TCP, --drift sends the same, and adds nothing to a malformed reply" with scenarios {
+  script: [(Str, Str)] = [
+    (unlock_request, "1 psu status=ok\n"),
+    ("2 psu SET 5\n", "2 psu 6\n"),
+    ("3 dmm READ\n", "3 dmm volts=4.94\n"),
+  ]
+  stdout = """
+    step 2 (line 3), psu: malformed reply: expected [], saw [6]
+    step 3 (line 5), dmm: volts: expected 5 within 1%, saw 4.94, off by -0.06
+    FAILED: 3 of 3 steps answered, 2 mismatches
+
+    """
+  expect replay_over_tcp(script, options: "--drift") == CommandResult { exit_code: 1, stdout }
+}
+
 // A model of the whole program, written from SPEC.md and NOTES.md. It shares no code with it.
 
 type Device = psu | dmm
@@ -724,7 +898,20 @@ fn model_is_close(limit: Limit?, recorded: Int, seen: Int) -> Bool {
   100 * (seen - recorded).abs() <= allowed
 }
 
-fn model_wave_mismatch(limit: Limit, recorded: (Points, Form), seen: (Points, Form)) -> Text? {
+fn model_drift(shows_drift: Bool, recorded: Int, seen: Int) -> Text {
+  if shows_drift {
+    ", off by {if seen > recorded { "+" } else { "" }}{seen - recorded}"
+  } else {
+    ""
+  }
+}
+
+fn model_wave_mismatch(
+  limit: Limit,
+  recorded: (Points, Form),
+  seen: (Points, Form),
+  shows_drift: Bool,
+) -> Text? {
   total = recorded.0.size
   if seen.0.size != total { return "expected {total} points, saw {seen.0.size}" }
 
@@ -736,24 +923,28 @@ fn model_wave_mismatch(limit: Limit, recorded: (Points, Form), seen: (Points, Fo
   saw = try spell(:volts(seen.0[first], seen.1))
   "{wrong.size} of {total} points out of tolerance, first at point {first + 1}: "
     + "expected {expected} within {limit.written}, saw {saw}"
+    + model_drift(shows_drift, recorded.0[first], seen.0[first])
 }
 
-fn model_mismatch(limit: Limit?, name: Str, field: Field) -> Text? {
-  var within = ""
+fn model_mismatch(limit: Limit?, name: Str, field: Field, shows_drift: Bool) -> Text? {
+  var within = "", drift = ""
   if limit is some(:text) {
     texts = [field.recorded, field.seen].map(reading => spell(reading)?.replace(`"`, ""))
     if texts[0] == texts[1] { return none }
   } else if field.recorded is :wave(recorded, recorded_form)
       and field.seen is :wave(seen, seen_form) {
     if limit is some(given) and recorded_form is not :quoted and seen_form is not :quoted {
-      return "{name}: {try model_wave_mismatch(given, (recorded, recorded_form), (seen, seen_form))}"
+      found =
+        try model_wave_mismatch(given, (recorded, recorded_form), (seen, seen_form), shows_drift)
+      return "{name}: {found}"
     }
 
     if recorded == seen and (recorded_form is :padded) == (seen_form is :padded) { return none }
   } else if field.recorded is :volts(recorded, :plain | :padded) {
     if limit is some(given) { within = " within {given.written}" }
-    if field.seen is :volts(seen, :plain | :padded) and model_is_close(limit, recorded, seen) {
-      return none
+    if field.seen is :volts(seen, :plain | :padded) {
+      if model_is_close(limit, recorded, seen) { return none }
+      drift = model_drift(shows_drift, recorded, seen)
     }
   }
 
@@ -762,10 +953,10 @@ fn model_mismatch(limit: Limit?, name: Str, field: Field) -> Text? {
     if reading is :echo { "<hidden>" } else { spell(reading) else "<no such field>" }
   }) else panic("there are two readings")
 
-  "{name}: expected {expected}{within}, saw {saw}"
+  "{name}: expected {expected}{within}, saw {saw}{drift}"
 }
 
-fn model_result(actions: [(Device, Action)], limits: Limits) -> CommandResult {
+fn model_result(actions: [(Device, Action)], limits: Limits, shows_drift: Bool) -> CommandResult {
   var stdout = "", mismatches = 0, ignored = 0, answered = 0, locked = Set<Device>()
   for (device, action) in actions {
     place = "step {answered + 1} (line {2 * answered + 1}), {device.name}"
@@ -785,8 +976,8 @@ fn model_result(actions: [(Device, Action)], limits: Limits) -> CommandResult {
         for (name, field) in fields {
           limit = model_limit(limits, device, name)
           is_ignored = limit is some(:ignore)
-          mismatch =
-            model_mismatch(if is_ignored { none } else { limit }, name, field) else continue
+          mismatch = model_mismatch(if is_ignored { none } else { limit }, name, field, shows_drift)
+            else continue
           is_named = limits.any(
             (pair, _) => pair.1.written == name and ["*", device.name].has(pair.0.written)
           )
@@ -829,7 +1020,11 @@ fn expect_as_modeled(drawn: Actions, limits: Limits) {
 
   actions.extend(drawn)
   (recording, log) = model_files(actions)
-  expect replay_on_fakes(recording, model_tolerances(limits), log) == model_result(actions, limits)
+  for shows_drift in [false, true] {
+    options = if shows_drift { "--drift" } else { "" }
+    expect replay_on_fakes(recording, model_tolerances(limits), log, options)
+      == model_result(actions, limits, shows_drift)
+  }
 }
 
 test "the report and the exit code agree with a model" (drawn: Actions) with scenarios {

@@ -2,6 +2,7 @@
 // a step's command is never shown, since it could be a misspelled unlock.
 import error
 import ./matching
+import ./numbers { Number }
 import ./pages { Page }
 import ./passphrases { Detector, Passphrase }
 import ./recording { Step }
@@ -29,7 +30,13 @@ spec fn mismatch_count(findings: [Finding]) -> Int {
   findings.sum(finding => if finding.difference is :fields(_, names) { names.size } else { 1 })
 }
 
-pub fn write(verdict: Verdict, steps: [Step], tolerances: Tolerances, detector: Detector) -> Page {
+pub fn write(
+  verdict: Verdict,
+  steps: [Step],
+  tolerances: Tolerances,
+  detector: Detector,
+  shows_drift: Bool = false,
+) -> Page {
   claim before Page.quote(_, text) { is_safe(text, detector) }
 
   // There's a line for each mismatch and for a stop, and they're counted in the last one.
@@ -60,7 +67,7 @@ pub fn write(verdict: Verdict, steps: [Step], tolerances: Tolerances, detector: 
         mismatches += 1
       }
       :fields(seen, names) => {
-        write_fields(edit page, index, steps[index], seen, names, tolerances, detector)
+        write_fields(edit page, index, steps[index], seen, names, tolerances, detector, shows_drift)
         mismatches += names.size
       }
     }
@@ -129,9 +136,9 @@ fn write_stop(edit page: Page, index: Size, step: Step, stop: Stop, detector: De
 fn write_malformed(edit page: Page, index: Size, step: Step, reply: [u8], detector: Detector) {
   start_line(edit page, index, step, detector)
   page.say("malformed reply: expected [")
-  show_value(edit page, step.reply.written, step, detector)
+  _ = show_value(edit page, step.reply.written, step, detector)
   page.say("], saw [")
-  show_value(edit page, reply.utf8_lossy(), step, detector)
+  _ = show_value(edit page, reply.utf8_lossy(), step, detector)
   page.say("]\n")
 }
 
@@ -143,6 +150,7 @@ fn write_fields(
   names: [Text],
   tolerances: Tolerances,
   detector: Detector,
+  shows_drift: Bool,
 ) {
   claim start_line.calls.size == names.size
 
@@ -154,20 +162,31 @@ fn write_fields(
 
     // A name that wasn't recorded is the instrument's own text, just as a value is.
     if recorded is none {
-      if is_seen_unsafe { page.say(hidden) } else { show_value(edit page, name, step, detector) }
+      if is_seen_unsafe {
+        page.say(hidden)
+      } else {
+        _ = show_value(edit page, name, step, detector)
+      }
     } else {
       if is_recorded_unsafe { page.say(hidden) } else { show_name(edit page, name, detector) }
     }
 
     page.say(": ")
-    write_values(
+    entry = tolerances.find(step.instrument, name)
+    shown = write_values(
       edit page,
       Side { value: recorded, is_unsafe: is_recorded_unsafe },
       Side { value: seen.fields.get(name), is_unsafe: is_seen_unsafe },
-      tolerances.find(step.instrument, name),
+      entry,
       step,
       detector,
     )
+
+    // With one value and the drift, a reader could work out the other, so both have to be shown.
+    if shows_drift and entry?.rule is not some(:as_text) and shown is (some(wanted), some(got)) {
+      write_drift(edit page, wanted, got, step, detector)
+    }
+
     page.say("\n")
   }
 }
@@ -175,6 +194,7 @@ fn write_fields(
 // A field's value in one of the two replies, and whether a passphrase runs across that reply.
 type Side { value: read Value?, is_unsafe: Bool }
 
+// Returns the recorded and the seen value or point, each only if the line shows it.
 fn write_values(
   edit page: Page,
   recorded: Side,
@@ -182,7 +202,7 @@ fn write_values(
   entry: read Entry?,
   step: Step,
   detector: Detector,
-) {
+) -> (Text?, Text?) {
   comparison = if recorded.value is some(wanted) and seen.value is some(got) {
     matching.compare_traces(wanted, got, entry)
   } else {
@@ -195,6 +215,7 @@ fn write_values(
       page.say_count(wanted)
       page.say(" points, saw ")
       page.say_count(got)
+      (none, none)
     }
     some(:out_of_tolerance(count, total, first)) => {
       page.say_count(count)
@@ -203,20 +224,31 @@ fn write_values(
       page.say(" points out of tolerance, first at point ")
       page.say_number(first + 1)
       page.say(": expected ")
-      show_point(edit page, recorded, first, step, detector)
+      expected = show_point(edit page, recorded, first, step, detector)
       show_tolerance(edit page, entry, detector)
       page.say(", saw ")
-      show_point(edit page, seen, first, step, detector)
+      (expected, show_point(edit page, seen, first, step, detector))
     }
     some(:matched) => panic("only mismatches are reported")
     none => {
       page.say("expected ")
-      show_field(edit page, recorded, step, detector)
+      expected = show_field(edit page, recorded, step, detector)
       if recorded.value?.meaning is some(:number(_)) { show_tolerance(edit page, entry, detector) }
       page.say(", saw ")
-      show_field(edit page, seen, step, detector)
+      (expected, show_field(edit page, seen, step, detector))
     }
   }
+}
+
+// Writes nothing unless both values are numbers. A drift from 0 is the seen number in another
+// spelling, so it could have a passphrase that wasn't recognized there.
+fn write_drift(edit page: Page, recorded: Str, seen: Str, step: Step, detector: Detector) {
+  wanted = Number.parse(recorded) else return
+  got = Number.parse(seen) else return
+  drift = numbers.drift_between(wanted, got) else panic("equal numbers aren't a mismatch")
+  text = printable(drift, step, detector) else return
+  page.say(", off by ")
+  page.quote(text)
 }
 
 // An unquoted passphrase such as `my key=42` reads as parts of several fields, and none of them
@@ -229,19 +261,19 @@ fn splits_passphrase(reply: Reply, detector: Detector) -> Bool {
     or detector.finds_trace_across(names.join(" "), names)
 }
 
-fn show_field(edit page: Page, side: Side, step: Step, detector: Detector) {
-  value = side.value else return page.say("<no such field>")
-  if side.is_unsafe {
-    page.say(hidden)
-  } else {
-    show_value(edit page, value.written, step, detector)
-  }
+fn show_field(edit page: Page, side: Side, step: Step, detector: Detector) -> Text? {
+  value = side.value else return withhold(edit page, "<no such field>")
+  if side.is_unsafe { return withhold(edit page, hidden) }
+  show_value(edit page, value.written, step, detector)
 }
 
 // A point is hidden if its whole trace would be, since a passphrase may run across several points.
-fn show_point(edit page: Page, side: Side, index: Int, step: Step, detector: Detector) {
+fn show_point(edit page: Page, side: Side, index: Int, step: Step, detector: Detector) -> Text? {
   value = side.value else panic("a field that has a point is there")
-  if side.is_unsafe or printable(value.written, step, detector) is none { return page.say(hidden) }
+  if side.is_unsafe or printable(value.written, step, detector) is none {
+    return withhold(edit page, hidden)
+  }
+
   point = traces.point(value.written, index) else panic("the point was compared")
   show_value(edit page, point, step, detector)
 }
@@ -259,8 +291,16 @@ fn show_name(edit page: Page, name: Str, detector: Detector) {
   if detector.finds_whole(name) { page.say(hidden) } else { page.quote(name) }
 }
 
-fn show_value(edit page: Page, written: Str, step: Step, detector: Detector) {
-  if printable(written, step, detector) is some(text) { page.quote(text) } else { page.say(hidden) }
+// Returns the text that it quoted, if any.
+fn show_value(edit page: Page, written: Str, step: Step, detector: Detector) -> Text? {
+  text = printable(written, step, detector) else return withhold(edit page, hidden)
+  page.quote(text)
+  text
+}
+
+fn withhold(edit page: Page, placeholder: Literal) -> Text? {
+  page.say(placeholder)
+  none
 }
 
 // Returns a value as the report may show it, or none if it has to be hidden.

@@ -5,13 +5,19 @@ import ./replay { Transcript }
 import ./verdict { judge }
 
 // Returns the report on a session of one step, whose user also has this passphrase.
-fn report_on(request: Str, recorded: Str, seen: [u8], passphrase: Str = "open sesame") -> Text {
+fn report_on(
+  request: Str,
+  recorded: Str,
+  seen: [u8],
+  passphrase: Str = "open sesame",
+  shows_drift: Bool = false,
+) -> Text {
   steps = recording.parse("> psu {request}\n< psu {recorded}\n")
   tolerances = Tolerances.parse("psu volts 0.1\npsu amps 2%")
   var detector = Detector.new()
   detector.add(passphrases.seal(passphrase))
   transcript = Transcript { replies: [seen], stop: none }
-  write(judge(steps, transcript, tolerances), steps, tolerances, detector).text
+  write(judge(steps, transcript, tolerances), steps, tolerances, detector, shows_drift).text
 }
 
 fn mismatches(
@@ -141,6 +147,25 @@ test "a point is hidden if a passphrase is anywhere in its trace, or runs across
     == ["{start} <hidden> within 0.1, saw 30"]
   expect mismatches("READ", "volts=30,75 n=96", "volts=31,75 n=96", passphrase: "31 75 96")
     == ["{start} 30 within 0.1, saw <hidden>"]
+}
+
+test "a value or a point that's hidden for any reason has no drift" {
+  (request, recorded, seen, passphrase): (Str, Str, Str, Str) = each(
+    ("UNLOCK 4711", "status=ok got=0", "status=ok got=1267", "4711"),
+    ("LOG?", "a=1", "a=12345678", "1234567890"),
+    ("LOG?", "a=1 b=1", "a=31 b=75", "31 75"),
+    ("LOG?", "a=31 b=75", "a=1 b=1", "31 75"),
+    ("READ", "volts=1,1", "volts=31,75", "31 75"),
+    ("READ", "volts=31,75", "volts=1,1", "31 75"),
+    ("READ", "volts=30,75 n=96", "volts=31,75 n=96", "31 75 96"),
+  )
+  report = report_on(request, recorded, seen, passphrase, shows_drift: true)
+  expect report.contains("<hidden>") and report == report_on(request, recorded, seen, passphrase)
+}
+
+test "a hidden name or tolerance doesn't take the drift with it" {
+  expect report_on("READ", "amps=1", "amps=4", passphrase: each("amps", "2%"), shows_drift: true)
+    .contains(", saw 4, off by +3\n")
 }
 
 test "a malformed reply is never ignored, and the ignored count has thousands commas" {
