@@ -8,11 +8,22 @@ type SixDigits = Int where 100_000 < it <= 1_000_000
 
 // Returns `seen` minus `recorded`, as in +0.012 or -9.999e-5, or none if they're equal.
 pub fn drift_between(recorded: Number, seen: Number) -> Text? {
-  (try rounded_sum(seen.term(), recorded.term().negated())).written()
+  (a, b) = (seen.term(), recorded.term().negated())
+  drift = try if a.exponent >= b.exponent { rounded_sum(a, b) } else { rounded_sum(b, a) }
+  drift.written()
 }
 
-fn rounded_sum(a: Term, b: Term) -> Drift? {
-  sum = a.plus(b)
+fn rounded_sum(high: Term, low: Term) -> Drift? {
+  // The whole of 1e9999 - 1 has thousands of digits, which is too slow for each line of a report.
+  // A term that's so far below the other can only tip the rounding.
+  step = Term { digits: big.Integer.from_int(1), exponent: high.exponent - 6 }
+  if not high.digits.is_zero() and step.dwarfs(low) {
+    tip = Int(low.digits.sign() == high.digits.sign())
+    steps = rescaled(high.digits.abs(), high.exponent, step.exponent).add_int(tip)
+    return rounded(high.digits.negative, steps, step.exponent)
+  }
+
+  sum = high.plus(low)
   if sum.digits.is_zero() { return none }
 
   exponent = sum.exponent - 6
@@ -22,15 +33,14 @@ fn rounded_sum(a: Term, b: Term) -> Drift? {
 // Drops digits from the end, rounding up, until six are left.
 fn rounded(is_negative: Bool, take digits: big.Integer, take exponent: Int) -> Drift {
   loop {
-    small = digits.to_int()
-    if small is some(left) and left <= 1_000_000 {
+    if digits.to_int() is some(left) and left <= 1_000_000 {
       return Drift { is_negative, digits: left, exponent }
     }
 
-    // A number that's too long for an Int has twelve digits to spare.
-    (dropped, divisor) = if small is none { (12, 1_000_000_000_000) } else { (1, 10) }
-    digits =
-      digits.div_rounded(big.Integer.from_int(divisor), :ceiling) else panic("the divisor isn't 0")
+    // A digit takes under 4 bits, and 21 bits hold more than six digits.
+    dropped = max((digits.magnitude.bit_length() - 21) / 4, 1)
+    digits = digits.div_rounded(big.Integer.from_int(10).pow(dropped), :ceiling)
+      else panic("a power of 10 isn't 0")
     exponent += dropped
   }
 }

@@ -5,7 +5,7 @@ import random
 import socket
 import subprocess
 import threading
-from decimal import Decimal
+from decimal import ROUND_UP, Context, Decimal
 from fractions import Fraction
 
 STEPS = 100_000
@@ -43,11 +43,17 @@ def is_within(tolerance, recorded, seen):
     return abs(Fraction(seen) - Fraction(recorded)) <= limit
 
 
+def drift_ending(recorded, seen):
+    drift = Context(prec=6, rounding=ROUND_UP).subtract(Decimal(seen), Decimal(recorded)).normalize()
+    is_plain = Decimal("0.0001") <= abs(drift) <= 999_999
+    return ", off by " + (f"{drift:+f}" if is_plain else f"{drift:+e}".replace("e+", "e"))
+
+
 # Each reading is on the edge of its tolerance, or a hair to one side of it.
 def make_session():
     rng = random.Random(1)
     steps = [(f"UNLOCK {PASSPHRASE}", "status=ok", "status=ok")]
-    report = []
+    report, drifts = [], []
     for number in range(2, STEPS + 1):
         field, tolerance = rng.choice(list(TOLERANCES.items()))
         value = Decimal(rng.randint(-99_999, 99_999)).scaleb(rng.randint(-9, 3))
@@ -60,12 +66,13 @@ def make_session():
                 f"step {number} (line {2 * number - 1}), psu: "
                 f"{field}: expected {recorded} within {tolerance}, saw {seen}"
             )
+            drifts.append(drift_ending(recorded, seen))
 
     report.append(f"FAILED: {STEPS:,} of {STEPS:,} steps answered, {len(report):,} mismatches")
-    return steps, report
+    return steps, report, drifts
 
 
-steps, report = make_session()
+steps, report, drifts = make_session()
 write("tolerances", (f"psu {field} {limit}" for field, limit in TOLERANCES.items()))
 write("session", (f"> psu {command}\n< psu {recorded}" for command, recorded, _ in steps))
 write("fakes", (f"> psu {command}\n< psu {seen}" for command, _, seen in steps))
@@ -81,6 +88,11 @@ for ran in replay("--fakes", "fakes"), replay_over_tcp(answer_as_logged):
     assert (ran.returncode, ran.stderr) == (1, ""), (ran.returncode, ran.stderr)
     assert ran.stdout.splitlines() == report, "the report differs from the model's"
 assert received == [f"{index + 1} psu {step[0]}" for index, step in enumerate(steps)]
+
+ran = replay("--fakes", "fakes", "--drift")
+assert (ran.returncode, ran.stderr) == (1, ""), (ran.returncode, ran.stderr)
+with_drifts = [line + ending for line, ending in zip(report, drifts + [""])]
+assert ran.stdout.splitlines() == with_drifts, "a drift differs from Python's"
 
 
 def babble(connection, _request):

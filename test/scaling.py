@@ -9,7 +9,7 @@ LIMIT_SECONDS = 40
 
 
 # Each step is an instrument, a command, the recorded reply and the fake's reply.
-def replay(steps, mismatches, tolerances=()):
+def replay(steps, mismatches, tolerances=(), options=()):
     with open("session", "w") as session, open("fakes", "w") as fakes:
         for instrument, command, recorded, seen in steps:
             session.write(f"> {instrument} {command}\n< {instrument} {recorded}\n")
@@ -17,7 +17,7 @@ def replay(steps, mismatches, tolerances=()):
     with open("tolerances", "w") as file:
         file.writelines(f"{instrument} {field} 0.5\n" for instrument, field in tolerances)
 
-    command = [os.environ["PROGRAM"], "session", "tolerances", "--fakes", "fakes"]
+    command = [os.environ["PROGRAM"], "session", "tolerances", "--fakes", "fakes", *options]
     ran = subprocess.run(command, capture_output=True, text=True, timeout=LIMIT_SECONDS)
     total = len(steps)
     summary = f"FAILED: {total:,} of {total:,} steps answered, {mismatches:,} mismatches\n"
@@ -78,3 +78,11 @@ assert replay(steps, 2, [("scope", "*")]).splitlines()[:2] == [
 huge, tiny = ("wave=" + ",".join([point] * 10 * COUNT) for point in ("1e9999", "1e-9999"))
 report = replay([("scope", "CURVE?", huge, tiny), ("scope", "CURVE?", tiny, huge)], 2, [("*", "*")])
 assert report.count("1,000,000 of 1,000,000 points") == 2
+
+# The drift between such numbers, on every line.
+steps = [("dmm", "READ", "volts=1e9999", "volts=-1e-9999")] * COUNT
+assert replay(steps, COUNT, options=["--drift"]).count(", off by -1.00001e9999\n") == COUNT
+
+# The drift between numbers with as many digits as they can have.
+steps = [("dmm", "READ", f"volts={'7' * 5000}e5000", f"volts={'3' * 5000}e-5000")] * 1000
+assert replay(steps, 1000, options=["--drift"]).count(", off by -7.77778e9999\n") == 1000
