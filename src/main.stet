@@ -131,6 +131,8 @@ fn run(options: Options) -> verdict.Outcome {
     }
   }
 
+  claim before report.write(_, _, _, _, shows_drift) { shows_drift == options.drift }
+
   claim if succeeds {
     io.write_stdout returned _ and last verdict.judge returned judged and result == judged.outcome()
   }

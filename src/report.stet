@@ -39,6 +39,8 @@ pub fn write(
 ) -> Page {
   claim before Page.quote(_, text) { is_safe(text, detector) }
 
+  claim if not shows_drift { write_drift never called }
+
   // There's a line for each mismatch and for a stop, and they're counted in the last one.
   claim every finding in verdict.findings {
     match finding.difference {
@@ -154,6 +156,11 @@ fn write_fields(
 ) {
   claim start_line.calls.size == names.size
 
+  // A drift only comes from the two values that its own line shows, so it tells nothing new.
+  claim before write_drift(_, wanted, got) {
+    last write_values returned shown and shown.0 == some(wanted) and shown.1 == some(got)
+  }
+
   is_recorded_unsafe = splits_passphrase(step.reply, detector)
   is_seen_unsafe = splits_passphrase(seen, detector)
   for name in names {
@@ -203,6 +210,9 @@ fn write_values(
   step: Step,
   detector: Detector,
 ) -> (Text?, Text?) {
+  claim if result.0 is some(expected) { Page.quote(text: expected) called }
+  claim if result.1 is some(saw) { Page.quote(text: saw) called }
+
   comparison = if recorded.value is some(wanted) and seen.value is some(got) {
     matching.compare_traces(wanted, got, entry)
   } else {
@@ -243,12 +253,18 @@ fn write_values(
 // Writes nothing unless both values are numbers. A drift from 0 is the seen number in another
 // spelling, so it could have a passphrase that wasn't recognized there.
 fn write_drift(edit page: Page, recorded: Str, seen: Str, step: Step, detector: Detector) {
+  claim before Page.quote(_, text) {
+    Number.parse(recorded) is some(wanted)
+      and Number.parse(seen) is some(got)
+      and numbers.is_drift(text, wanted, got)
+  }
+
   wanted = Number.parse(recorded) else return
   got = Number.parse(seen) else return
   drift = numbers.drift_between(wanted, got) else panic("equal numbers aren't a mismatch")
-  text = printable(drift, step, detector) else return
+  if printable(drift, step, detector) is none { return }
   page.say(", off by ")
-  page.quote(text)
+  page.quote(drift)
 }
 
 // An unquoted passphrase such as `my key=42` reads as parts of several fields, and none of them
