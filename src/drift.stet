@@ -75,9 +75,9 @@ fn rounded(is_negative: Bool, take digits: big.Integer, take exponent: Int) -> D
   claim units(result.digits, result.exponent) >= units((old digits).value(), old exponent)
 
   loop {
-    invariant digits.value() > 100_000 and exponent >= -places
+    // Any size that rounded up to the first digits still rounds up to these.
     invariant units(digits.value() - 1, exponent) <= units((old digits).value() - 1, old exponent)
-    invariant units(digits.value(), exponent) >= units((old digits).value(), old exponent)
+      and units(digits.value(), exponent) >= units((old digits).value(), old exponent)
 
     if digits.to_int() is some(left) and left <= 1_000_000 {
       return Drift { is_negative, digits: left, exponent }
@@ -101,7 +101,6 @@ fn Drift.written(self) -> Text {
   power = if -4 <= first_place <= 5 { 0 } else { first_place }
   var digits: Int = @digits, decimals = power - @exponent
   while decimals > 0 and digits % 10 == 0 {
-    invariant digits > 0 and 0 <= decimals <= power - @exponent
     invariant units(digits, power - decimals) == units(@digits, @exponent)
 
     digits /= 10
@@ -123,10 +122,6 @@ fn spelled(is_negative: Bool, digits: Int, decimals: Int, power: Int) -> Text {
   whole = "{sign}{padded[..padded.size - decimals]}"
   fraction = padded[padded.size - decimals..]
   proof number_reads_back(digits, decimals + 1)
-  proof int_reads_back(digits, decimals + 1)
-  prove whole.bytes + fraction.bytes == sign.bytes + padded.bytes
-  prove (sign.bytes + padded.bytes)[1..] == padded.bytes
-  prove parsed_int(whole.bytes + fraction.bytes) == some(if is_negative { -digits } else { digits })
   var text = copy whole
   if decimals > 0 { text.add(".{fraction}") }
   if power != 0 { text.add("e{power}") }
@@ -154,14 +149,7 @@ proof fn decimal_reads_back(text: [u8], whole: [u8], fraction: [u8], power: Int)
       and exponent == power - fraction.size
   }
 
-  mantissa = with_point(whole, fraction)
-  int_reads_back(power, 0)
-  prove every c in signed_decimal(power) { c is '0'..='9' | '-' }
-  prove every c in mantissa { c is '0'..='9' | '+' | '-' | '.' }
-  prove every c in text { c is '0'..='9' | '+' | '-' | '.' | 'e' }
   prove text.lower_ascii() == text
-  cut_join(mantissa, 'e', signed_decimal(power))
-  cut_join(whole, '.', fraction)
 }
 
 proof fn fewer_digits_enclose(digits: Int, fewer: Int, exponent: Int, dropped: Int) {
@@ -171,12 +159,6 @@ proof fn fewer_digits_enclose(digits: Int, fewer: Int, exponent: Int, dropped: I
   claim units(digits, exponent) <= units(fewer, exponent + dropped)
 
   powers_multiply(dropped, exponent + places)
-  scaling_keeps_order(
-    (fewer - 1) * big.power(10, dropped),
-    digits - 1,
-    big.power(10, exponent + places),
-  )
-  scaling_keeps_order(digits, fewer * big.power(10, dropped), big.power(10, exponent + places))
 }
 
 proof fn digits_to_spare(n: Int, bits: Int, dropped: Int) {
@@ -194,6 +176,5 @@ proof fn twos_outgrow_tens(tens: Int, twos: Int) {
     twos_outgrow_tens(tens, twos - 1)
   } else if tens > 0 {
     twos_outgrow_tens(tens - 1, twos - 4)
-    prove big.power(2, twos) == 16 * big.power(2, twos - 4) by { unfold big.power(2, twos) 4 }
   }
 }
