@@ -21,6 +21,22 @@ That prints:
 | 3 | The replay stopped at a locked instrument or a missing reply. The report covers the steps before. |
 | 4 | The report couldn't be written. |
 
+## How far off a number is
+With `--drift`, a mismatch between two numbers ends with the seen value minus the recorded one,
+whether or not the field has a tolerance. It works with `--fakes` or `--bus`, and changes nothing
+else.
+
+    step 3 (line 6), psu: amps: expected 0.250 within 2%, saw 0.262, off by +0.012
+
+The drift has its sign and at most six significant digits. It's rounded away from zero, so that a
+miss never looks within its tolerance: 0.0100000001 is `+0.0100001`. If its rounded size is from
+0.0001 to 999999, it's a plain decimal, and otherwise it's written like `+6e-14` or `-9.999e-5`.
+
+A trace with points out of tolerance gets the drift of the point that its line names. There's none
+for text, a field marked `text`, a missing or unexpected field, traces of different lengths or a
+malformed reply. **Nor is there one if either value is `<hidden>`,** which the drift would give
+away, or if the drift itself has a passphrase in it.
+
 ## The recording
 Each step is a `>` line with an instrument and a command, and then a `<` line with its reply. In all
 the files, blank lines and lines that start with `#` are skipped.
@@ -134,8 +150,8 @@ recognized:
 ## What's proved, and what's tested
 The proofs hold for any files and whatever the bus answers. They don't rule out a crash or a hang.
 
-**Passphrases.** Proved: no name, value or reply that the report quotes has a passphrase from the
-recording or the fakes' log in it, whatever the case of its ASCII letters. No ordinary command,
+**Passphrases.** Proved: no name, value, drift or reply that the report quotes has a passphrase from
+the recording or the fakes' log in it, whatever the case of its ASCII letters. No ordinary command,
 sent or read from either file, has the name `UNLOCK` with anything after it but blanks or the rest
 of a bare query. None has `UNLOCK` as its first name, unless it's a bare query such as `UNLOCK?`.
 Nothing but the report and the usage goes to standard output.
@@ -174,6 +190,13 @@ number unless it's in quotes or marked as text.
 **Ignoring.** Proved: `ignore` accepts just what "Ignored fields" says, and so never a missing
 field, a malformed reply or a changed `status` for an unlock. The count that the last line is given
 is exactly that of the accepted fields that would have been mismatches with no line.
+
+**Drift.** Proved: a drift is the exact difference of two numbers that the report has just shown,
+rounded away from zero to six significant digits. So it's never smaller than that difference, and
+has the same sign. Without `--drift`, none is written. All that's proved here about what's sent, the
+counts and the exit code holds with or without the option.
+- Only tested: which lines get a drift, that its numbers are the line's seen and recorded ones in
+  that order, the form it's written in, and that the option leaves the rest of the report alone.
 
 **The verdict.** Proved: the replies that are judged are exactly those that came. Each step that
 differs is found once, in order, with the reply that was seen and each mismatched field once. The
