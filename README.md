@@ -148,27 +148,36 @@ recognized:
 - A part of a passphrase in an instrument's name, a recorded field's name or a tolerance.
 
 ## What's proved, and what's tested
-The proofs hold for any files and whatever the bus answers. They don't rule out a crash or a hang.
+The proofs hold for any files and whatever the bus answers, with or without `--drift`. They don't
+rule out a crash or a hang. Three things are only tested throughout:
+- That valid files and replies are accepted, and wrong ones refused. The proofs about reading cover
+  those that are accepted.
+- The text of the report and of the errors. The proofs cover what's found and what may be quoted,
+  but not that each line says the right thing or ends up in the printed report. For that, reports
+  are compared with a model of the whole program.
+- That the time keeps pace with the input.
 
-**Passphrases.** Proved: no name, value, drift or reply that the report quotes has a passphrase from
-the recording or the fakes' log in it, whatever the case of its ASCII letters. No ordinary command,
-sent or read from either file, has the name `UNLOCK` with anything after it but blanks or the rest
-of a bare query. None has `UNLOCK` as its first name, unless it's a bare query such as `UNLOCK?`.
-Nothing but the report and the usage goes to standard output.
-- The proof is about each quotation by itself, and about whole passphrases. It relies on `quote`
-  being the only method in src/pages.stet that takes outside text.
-- Only tested: hiding a part of a passphrase, an escaped one, one with other punctuation, one that
-  runs across fields or a trace's points, and the reply to an unlock, and that no command is shown.
-- The compiler checks that only src/passphrases.stet can read a parsed passphrase, and that errors
-  are printed only for wrong options or from main's `Failure`, whose only free text is proved to be
-  the error from connecting to the bus.
+**Passphrases.** Proved: no single name, value, drift or reply that the report quotes has a whole
+passphrase in it, spelled as in the recording or the fakes' log, whatever the case of its ASCII
+letters. Nothing but the report and the usage goes to standard output. An ordinary command, sent or
+read from either file, has the name `UNLOCK` only in the ways that "The recording" allows, which
+leave no room for a passphrase after it.
+- **Hiding a passphrase in any other form is only tested:** a part of one, an escaped one, one with
+  other punctuation, and one that runs across fields or a trace's points. So is hiding the reply to
+  an unlock, and that no command is shown.
+- The proof relies on `quote` in src/pages.stet being the only way for outside text to enter the
+  report.
+- The compiler checks that only src/passphrases.stet can read a passphrase once it's parsed, and
+  that no error quotes a file or a reply. An error can only quote your options, or the reason that
+  the bus couldn't be reached.
 
 **Sending.** Proved: the steps are the recording's lines, in order, with each command and passphrase
-byte for byte. Each is handed to the bus at most once, and only after every earlier step has had its
-reply. Over TCP it's written once, as one line, and a reply is the next line that's read, which has
-to have that step's number and instrument, and can't be the request itself unless that reads as
-fields. The bus is the address that was given, or fakes made from the log that was given. The replay
-stops early only if the bus gave no reply, or at a command for a locked instrument.
+byte for byte. They go to the address that you gave, or to fakes made from the log that you gave.
+Each is sent at most once, and only after every earlier step has had its reply. The replay stops
+early only if a step got no reply, or at a command for a locked instrument. Over TCP, a step is
+written as one line. Its reply is the next line that's read, and has to have that step's number and
+instrument. An exact echo of the request is never taken for the reply, unless the command itself
+reads as fields, as `volts=5` does.
 - Only tested: how the built-in fakes answer, the timeout, and that a good reply over TCP is never
   called lost.
 
@@ -176,35 +185,34 @@ stops early only if the bus gave no reply, or at a command for a locked instrume
 unlock was answered with `status=ok`.
 - Only tested: that a recording with a command before its unlock is refused before anything is sent.
 
-**Matching.** Proved: each field is judged by its one most specific line, whatever the order of the
-file. Two numbers match exactly when they're within that line's tolerance, edge included, or equal
-if there's no line. Under a numeric line, two traces match exactly when they have as many points,
-and each is within the tolerance. A value in quotes is never a trace. Unless it's ignored, other
-text matches only the same text, and an extra field is a mismatch. A field is compared as text if
-its line marks it so, and two of its unquoted values then match only if they're written the same.
-Reading a reply leaves out nothing but blanks. A number has the value that was written, and any
-decimal of up to 5,000 characters, with its last digit's place from 1e-9999 to 1e9999, is read as a
-number unless it's in quotes or marked as text.
+**Matching.** Proved: each field is judged by its one most specific line in the tolerance file,
+whatever the order of the file. For a field that isn't ignored, these are proved too:
+- Two numbers match if they're within the line's tolerance, edge included, and not otherwise. With
+  no line, they have to be equal.
+- Under a numeric line, two traces match if they have as many points and each is within the
+  tolerance, and not otherwise. A value in quotes is never a trace.
+- Other text matches only the same text, and a missing or unexpected field is a mismatch.
+- A field that's marked `text` is compared as text, so two unquoted values match only if they're
+  written the same.
+
+Reading a reply is proved to leave out nothing but blanks, and to give each number the value that
+was written. Any decimal of up to 5,000 characters, with its last digit's place from 1e-9999 to
+1e9999, is read as a number unless it's in quotes or marked `text`.
 - Only tested: where a reply is divided into fields, and which text a value in quotes stands for.
 
 **Ignoring.** Proved: `ignore` accepts just what "Ignored fields" says, and so never a missing
-field, a malformed reply or a changed `status` for an unlock. The count that the last line is given
-is exactly that of the accepted fields that would have been mismatches with no line.
+field, a malformed reply or a changed `status` for an unlock. The count of ignored differences is
+the number of fields that it accepted, and that would have been mismatches with no line.
 
-**Drift.** Proved: a drift is the exact difference of two numbers that the report has just shown,
-rounded away from zero to six significant digits. So it's never smaller than that difference, and
-has the same sign. Without `--drift`, none is written. All that's proved here about what's sent, the
-counts and the exit code holds with or without the option.
-- Only tested: which lines get a drift, that its numbers are the line's seen and recorded ones in
-  that order, the form it's written in, and that the option leaves the rest of the report alone.
+**Drift.** Proved: a drift is the exact difference between two numbers that the report has just
+shown, rounded away from zero to six significant digits. So a miss never looks smaller than it is.
+Without `--drift`, none is written.
+- Only tested: that it's the line's seen number minus its recorded one, and so that its sign is the
+  right way round. So are which lines get a drift, the form it's written in, and that the option
+  leaves the rest of the report alone.
 
-**The verdict.** Proved: the replies that are judged are exactly those that came. Each step that
-differs is found once, in order, with the reply that was seen and each mismatched field once. The
-report starts one line for each mismatch and one for a stop, and its last line is given those
-counts. A replay exits with 0 only if every step was answered and matched and the report was
-written, with 1 or 3 only as the table above says, and with 2 only if the replay never began.
-- Only tested: what each line of the report says, which is compared with a model of the whole
-  program, and the error messages.
-
-The proofs about reading cover the files and replies that are accepted. That valid ones are
-accepted, and wrong ones refused, is only tested. So is that the time keeps pace with the input.
+**The verdict.** Proved: the replies that are judged are just those that came. Each step that
+differs is found once, in order, with the reply that was seen and each mismatched field once. Every
+mismatch, and any stop, is passed on to be reported, and the counts for the last line are right. A
+replay exits with 0 only if every step was answered and matched and the report was written. It exits
+with 1 or 3 only as the table above says, and with 2 only if nothing was sent.
