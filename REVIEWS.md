@@ -82,3 +82,109 @@ I saw each of these. Most are gaps that README.md or NOTES.md names.
 - **A missing trace has no `within`.** Under `* * 1%` it's `expected 1,2,3, saw <no such field>`,
   and missing text has none either. NOTES.md says, of any field, "A missing field whose line is
   numeric keeps its `within`." Only a missing number does.
+
+## 2027-01-07, of bca1f83 (a second look at the same code)
+
+The code hasn't changed, so the review above still stands, and its findings aren't repeated here.
+
+### What I tried
+- 8,000 generated sessions against a separate model of locks, retries and the built-in fakes, and
+  about 5,000 commands against README.md's rules for the name `UNLOCK`. All agreed.
+- Every Unicode letter in a passphrase, coming back in its other cases. Every assigned character
+  after a number, with `--drift`: no control code reached the report. Numbers at their limits.
+- Passphrases across reordered fields, quoted values and malformed replies.
+- Signals and a suspension during a replay, timeouts from 1 ms to centuries, a reply that takes 65 s,
+  IPv6, repeated options, and closed standard streams with `--bus`.
+- A bus that resets, floods, greets, answers early or doesn't read. A command of 50 MB, 400 MB of
+  replies in all, and 200,000 steps over TCP.
+- Two million steps, a trace of ten million points, and long traces with up to 2,000 passphrases.
+
+I found nothing wrong in unlocking, the fakes, the order of steps or exit codes, and no panic.
+
+### Bugs
+The first four print a passphrase, which SPEC.md and rule 1 of NOTES.md forbid. They use the
+recording of the review above, and an empty tolerance file.
+
+**1. A passphrase with a word in each field is shown if the fields come in another order.** The
+passphrase is `open sesame`, the recorded reply is `arg1=none arg2=none`, and the seen one is
+`arg2=sesame arg1=open`. The report puts the words back in order:
+
+    step 2 (line 3), psu: arg1: expected none, saw open
+    step 2 (line 3), psu: arg2: expected none, saw sesame
+
+Both should be `<hidden>`. README.md gives `arg1=open arg2=sesame` as a form that's hidden, and
+NOTES.md says that the order of fields doesn't matter. `correct horse battery` is shown in the same
+way, from `arg3=battery arg2=horse arg1=correct`.
+
+**2. A Turkish passphrase is shown if it comes back in capitals.** The recorded reply is `last=none`.
+
+| Passphrase | Seen reply | The report says |
+|-|-|-|
+| `kırmızı` | `last="UNLOCK KIRMIZI"` | `last: expected none, saw "UNLOCK KIRMIZI"` |
+| `açık kapı` | `last="UNLOCK AÇIK KAPI"` | `last: expected none, saw "UNLOCK AÇIK KAPI"` |
+| `şifre` | `last=ŞİFRE` | `last: expected none, saw ŞİFRE` |
+
+Each should be `saw <hidden>`, since README.md says "whatever its case". The first two are what
+Unicode's default rules give, as in Python's `upper()`, and the third is the Turkish spelling. By the
+default rules, `ı` was the only letter that failed.
+
+**3. A passphrase that's mostly symbols is shown if it runs across two values in quotes,** though
+it's unchanged and the break is at its space. The passphrase is `p@$$ w0#!`, the recorded reply is
+`line1=a line2=b`, and the seen one is `line1="UNLOCK p@$$" line2="w0#!"`. The report says:
+
+    step 2 (line 3), psu: line1: expected a, saw "UNLOCK p@$$"
+    step 2 (line 3), psu: line2: expected b, saw "w0#!"
+
+Both should be `<hidden>`, by NOTES.md's rule for a passphrase that runs across a reply's values.
+They are for `line1=p@$$ line2=w0#!`.
+
+**4. A malformed reply can bring out a recorded passphrase that's otherwise hidden.** The passphrase
+is `pw=abc 42`, and the recorded reply is `line1="UNLOCK pw=abc" line2="42"`. Over `--bus`, answer
+step 2 with `2 psu ERR`. The report says:
+
+    step 2 (line 3), psu: malformed reply: expected [line1="UNLOCK pw=abc" line2="42"], saw [ERR]
+
+It should be `expected [<hidden>]`, by the same rule. If the bus answers `line1=a line2=b`, the same
+recorded values are hidden. I only saw this with a short passphrase that has an `=`.
+
+**5. The report takes minutes if there are long traces and many passphrases of different lengths.**
+The recording unlocks instruments `d0`, `d1` and so on, each with its own random letters. Then it has
+400 steps, each with a trace of 10,000 random points such as `+1.146198E-01`, which makes 56 MB. The
+tolerance is `* * 1%`, and the fakes answer with another such trace. The report has 400 mismatches,
+and nothing in it is hidden.
+
+| Passphrases | Time |
+|-|-|
+| 1 | 13 s |
+| 200, of 12 to 41 letters | 18 s |
+| 2,000, all of 24 letters | 24 s |
+| 2,000, of 12 to 41 letters | 166 s |
+| 2,000, of three to six words | 231 s |
+
+The last two should take seconds too: README.md says that the time keeps pace with the input, and
+the fourth takes 2 s if the traces match. Few labs will have so many passphrases, so this comes
+last, but test/scaling.py does allow for 100,000 of one length.
+
+### For the owner to decide
+I saw each of these.
+
+- **A decimal comma makes a wrong reading pass.** Under `psu volts 0.01`, `volts=5,05` matches `5,5`,
+  and `-0,5` matches `0,5`, since each is a trace of two points. README.md only warns of lists of ids.
+- **A fakes' log that ends early can pass.** With 1,000 recorded `MEASURE` steps and a log that has
+  only the first, the fake repeats that reply. If the readings were steady, the report says `PASSED:
+  1,000 of 1,000 steps answered`, and not that 999 replies were repeats.
+- **A fake can say that it's locked when it isn't.** If its log has `error=locked` for a command
+  before the unlock, that's the first reply which the command gets after the unlock.
+- **A bus can pass without reading anything,** if it sends all its numbered replies as soon as it's
+  connected. And a second reply to the last step, such as `1 psu error=overheat`, goes unnoticed.
+- **Ctrl-C or SIGTERM loses the mismatches so far.** Nothing is printed, not even how many steps were
+  sent, so a long replay that a CI job's time limit ends leaves no report.
+- **A passphrase is printed if punctuation is added inside a word:** `1234-5678` for `12345678`, and
+  `open_sesame` for `OpenSesame`. NOTES.md chooses that for the sake of readings, but README.md's list
+  of forms that aren't recognized leaves it out.
+- **So is one that loses its accents,** as capitals often do: `CLE ETE` for `clé été`, and `ΟΔΟΣ` for
+  `οδός`. So is one whose `UNLOCK` line is commented out.
+- **A keypad code hides more than itself.** `#12#` hides the readings `5.012` and `5.12`, and `#1`
+  hides `5.1` and `5.01`.
+- **Memory is about 1.7 KB for each step.** Two million short steps, 63 MB as both the recording and
+  the fakes' log, took 3.4 GB. README.md gives no limit.
