@@ -1,12 +1,7 @@
 # Notes
 
 ## Open questions
-- Is it right that `--drift` gives way to rule 1? The ticket doesn't mention passphrases. A line
-  with a hidden value gets no drift, since `expected 1, saw <hidden>, off by +4710` gives away the
-  PIN 4711.
-- Should a drift also be left out if it spells a passphrase, though both its values are shown? It
-  is, so `expected 0, saw 4.711E3` doesn't end with the PIN 4711. But a reader who notices the gap
-  can do the subtraction, and learn that a passphrase is in the answer, even if it's there by chance.
+None.
 
 ## Rules that must always hold
 1. My passphrases never appear in the report, on the terminal or in an error, even when an unlock
@@ -58,15 +53,16 @@
 - The two traces of a mismatch are hidden separately. How many points they have, how many are out of
   tolerance and where the first is are the report's own numbers, and are shown even then.
 - A mismatch in a field that's marked as `text` is reported as for any text, with no `within`.
-- A missing field whose line is numeric keeps its `within`.
+- A missing number whose line is numeric keeps its `within`. A missing trace or text has none.
 - A number has at most 5,000 digits, and its last digit's place is from 1e-9999 to 1e9999. Anything
   beyond that is compared as text.
 - Passphrases in the fakes' log are hidden too.
 - The report's own words and numbers are never hidden, even if a passphrase is `step` or `12`, since
   a gap in a known sentence would give it away. Only text from a file or the bus is hidden, and a
   drift, which can be a reply's number in another spelling.
-- A drift that can't be shown is left out, with no `off by <hidden>`, which would tell that a hidden
-  value is a number.
+- `--drift` gives way to rule 1. A line with a hidden value gets no drift, and a drift that spells a
+  passphrase is left out even if both its values are shown. There's no `off by <hidden>`, which
+  would tell that a hidden value is a number.
 - After the unlock step, a text value is shown unless a passphrase is recognized in it.
 - A short PIN may hide a reading, as `0000` hides `5.0000`. A hidden reading costs less than a
   printed PIN.
