@@ -585,6 +585,42 @@ test "a drift never gives away a PIN" with scenarios {
   ) == CommandResult { exit_code: 1, stdout }
 }
 
+test "a passphrase is hidden with some of its words joined and others parted" with scenarios {
+  recorded = """
+    > psu UNLOCK red fox 42
+    < psu status=ok
+    > dmm UNLOCK Bob's lab
+    < dmm status=ok
+    > psu LOG?
+    < psu last=none mode=CV
+    > dmm LOG?
+    < dmm last=none
+    > psu COLOR?
+    < psu led=green
+    """
+  log = """
+    > psu UNLOCK red fox 42
+    < psu status=ok
+    > dmm UNLOCK Bob's lab
+    < dmm status=ok
+    > psu LOG?
+    < psu last=RedFox_42 mode=CC
+    > dmm LOG?
+    < dmm last=bobs-lab
+    > psu COLOR?
+    < psu led=red
+    """
+  stdout = """
+    step 3 (line 5), psu: last: expected none, saw <hidden>
+    step 3 (line 5), psu: mode: expected CV, saw CC
+    step 4 (line 7), dmm: last: expected none, saw <hidden>
+    step 5 (line 9), psu: led: expected green, saw red
+    FAILED: 5 of 5 steps answered, 4 mismatches
+
+    """
+  expect replay_on_fakes(recorded, "", log) == CommandResult { exit_code: 1, stdout }
+}
+
 test "the usage gives --drift" with scenarios {
   with_demo(() => {
     expect run_command("--help").stdout.lines().any(line => {
