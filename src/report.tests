@@ -258,3 +258,58 @@ test "no echo gets into the report, whatever stands between its words" (
     expect not ["z", "ж", "%d0"].any(letter => shown.contains(letter))
   }
 }
+
+table Part | text: Str {
+  letter   | "z"
+  like_hex | "acz"
+  digits   | "77"
+  long     | "zq7zq7zq"
+  cyrillic | "ж"
+}
+
+type Parting = plain(Gap) | percent | symbols
+
+fn Parting.text(self) -> Str {
+  match self {
+    :plain(gap) => gap.text
+    :percent => "%"
+    :symbols => "@$$! "
+  }
+}
+
+// A passphrase, and how it comes back. Each later word has the gap that's before it in the
+// passphrase, and the one that's there in the echo, if any.
+data Echo { first: Part, later: List<(Parting, Parting?, Part)>, ends_in_symbols: Bool }
+
+fn Echo.ending(self) -> Str {
+  if @ends_in_symbols { "#!" } else { "" }
+}
+
+fn Echo.passphrase(self) -> Text {
+  later = @later.map(((gap, _, word)) => "{gap.text()}{word.text}")
+  "{@first.text}{later.join("")}{@ending()}"
+}
+
+fn Echo.text(self) -> Text {
+  later = @later.map(((_, gap, word)) => "{gap?.text() else ""}{word.text}")
+  "{@first.text}{later.join("")}{@ending()}"
+}
+
+fn quoted(text: Str) -> Text { "\"{replies.escape(text)}\"" }
+
+test "each gap of a passphrase may come back empty, or as any punctuation" (echo: Echo) {
+  passphrase = echo.passphrase()
+  for text in [echo.text(), unicode.upper(echo.text()), echo.text().percent_encode()] {
+    reply = "last={quoted("got{text}...")} n=2"
+    expect mismatches("LOG?", "last=none n=1", reply, passphrase)
+      == ["last: expected none, saw <hidden>", "n: expected 1, saw 2"]
+    expect mismatches("LOG?", reply, "last=none n=1", passphrase)
+      == ["last: expected <hidden>, saw none", "n: expected 2, saw 1"]
+    expect mismatches("LOG?", "", "? {text}", passphrase)
+      == ["malformed reply: expected [], saw [<hidden>]"]
+    if replies.is_name(text) {
+      expect mismatches("LOG?", "{text}=1", "{text}=2", passphrase)
+        == ["<hidden>: expected 1, saw 2"]
+    }
+  }
+}
