@@ -67,10 +67,14 @@ None.
 - A short PIN may hide a reading, as `0000` hides `5.0000`. A hidden reading costs less than a
   printed PIN.
 - An instrument's name, a recorded field's name or a tolerance is hidden if it contains a whole
-  passphrase. If a passphrase, or eight bytes in a row of one, runs across a reply's names and
-  values, or across just its values or just its names, all of them are hidden.
+  passphrase, or the first 64 bytes of one.
+- If a passphrase, or eight bytes in a row of one, runs across a reply's names and values, or across
+  just its values or just its names, all of them are hidden.
 - Punctuation is ignored only at a passphrase's ends and between its words, so the passphrase `1234`
-  doesn't hide the reading `12.34`. In a passphrase that's mostly symbols, it isn't ignored at all.
+  doesn't hide the reading `12.34`. A passphrase that's mostly symbols needs the symbols at its ends
+  too, so `p@$$` doesn't hide every `p`.
+- A passphrase's words are its runs of letters and digits. Towards eight bytes in a row of it, a gap
+  between two words counts as one byte, even if it comes back empty.
 - A built-in fake answers `status=denied` to an unknown passphrase, `error=locked` to a command
   while it's locked, and `error=unknown_command` to one that isn't in its log. If there's no fake
   for an instrument, the replay stops.

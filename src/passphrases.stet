@@ -2,6 +2,7 @@
 import net
 import unicode
 import ./bus { Bus }
+import ./phrases { Phrases, is_word_character }
 import ./replies
 
 pub sealed Hidden to Bus.unlock
@@ -45,11 +46,23 @@ pub fn is_unlock_with(passphrase: Passphrase, request: [u8]) -> Bool {
 // This many bytes in a row count as part of a passphrase. With fewer, ordinary words would too.
 const fragment_size = 8
 
+// A name with this many bytes of a passphrase's start counts as having all of it. That keeps the
+// search quick, however long the passphrase is.
+const longest_phrase = 64
+
 // What stands between the names and the values of a reply.
 const separators = ascii_set(" \t=")
 
 // The ways that the passphrases may be spelled in a reply, all in lower case.
-type Spellings { by_size: Map<Int, Set<List<u8>>> = Map(), fragments: Set<List<u8>> = Set() }
+type Spellings {
+  // These are searched for byte for byte, so a fragment may start or end in a gap or a character.
+  by_size: Map<Int, Set<List<u8>>> = Map(),
+  fragments: Set<List<u8>> = Set(),
+
+  // In these, each gap between two words may come back in its own way.
+  wholes: Phrases,
+  parts: Phrases,
+}
 
 spec fn Spellings.has(self, wanted: [u8]) -> Bool {
   @by_size.get(wanted.size) is some(group) and group.has(wanted)
@@ -74,7 +87,9 @@ pub spec fn Detector.knows(self, passphrase: Passphrase) -> Bool {
 
 fn Detector.revealed(self) -> read Spellings { reveal @spellings }
 
-pub fn Detector.new() -> Detector { Detector { spellings: Hidden(Spellings {}) } }
+pub fn Detector.new() -> Detector {
+  Detector { spellings: Hidden(Spellings { wholes: Phrases.new(), parts: Phrases.new() }) }
+}
 
 pub fn Detector.add(edit self, passphrase: Passphrase) {
   claim @knows(passphrase)
@@ -85,8 +100,10 @@ pub fn Detector.add(edit self, passphrase: Passphrase) {
   plain = (reveal passphrase).trim().lower_ascii()
   unquoted = plain.trim_chars(`"`)  // An instrument may take the quotes off `UNLOCK "sesame"`.
   edit spellings = reveal @spellings
+  var forms = Set<Text>()
   for spelling in [copy plain, copy unquoted, replies.escape(plain), replies.escape(unquoted)] {
     spellings.add(spelling)
+    forms.add(phrase_of(spelling))
   }
 
   // Words don't give away a passphrase that's mostly symbols, and the p of `p@$$` is everywhere.
@@ -95,6 +112,12 @@ pub fn Detector.add(edit self, passphrase: Passphrase) {
   if 2 * letters.char_count() >= plain.words().list().join("").char_count() {
     spellings.add(words)
     spellings.add(letters)
+    forms.add(words)
+  }
+
+  for phrase in forms {
+    spellings.wholes.add(phrase.first_bytes(longest_phrase))
+    for part in parts_of(phrase) { spellings.parts.add(part) }
   }
 }
 
@@ -114,9 +137,45 @@ fn Spellings.add(edit self, spelling: Str) {
 // them.
 fn words_of(text: Str) -> Text {
   unicode
-    .split_where(unicode.name_key(text), c => not (unicode.is_letter(c) or unicode.is_digit(c)))
+    .split_where(unicode.name_key(text), c => not is_word_character(c))
     .filter(word => not word.is_empty())
     .join(" ")
+}
+
+// Returns a spelling's words, between the symbols that it starts and ends with.
+fn phrase_of(spelling: Str) -> Text {
+  key = unicode.name_key(spelling)
+  (start, rest) = unicode.split_prefix_where(key, c => not is_word_character(c))
+  (middle, end) = unicode.split_suffix_where(rest, c => not is_word_character(c))
+  unicode.words("{start}{words_of(middle)}{end}").join(" ")
+}
+
+// Returns each fragment of a phrase, widened until it neither starts nor ends in a gap or a
+// character. A shorter phrase is its own only part.
+fn parts_of(phrase: Str) -> List<Str> {
+  List.filled_by(max(phrase.size - fragment_size, 0) + 1, at => {
+    var start = at, end = min(at + fragment_size, phrase.size)
+    while start > 0 and (not phrase.is_boundary(start) or phrase[start] == ' ') { start -= 1 }
+    while end < phrase.size and (not phrase.is_boundary(end) or phrase[end - 1] == ' ') { end += 1 }
+    phrase[start..end]
+  })
+}
+
+// A % may start an escape, as in `open%20sesame`, or be a gap, as in `open%case`, or both may
+// happen.
+type Decoding = as_written | spaces | escapes
+
+fn decodings(text: Str) -> List<Decoding> {
+  if text.has('%') { Decoding.all.list() } else { [:as_written] }
+}
+
+// Returns a text as it's searched for phrases.
+fn Decoding.key(self, text: Str) -> Text {
+  match self {
+    :as_written => unicode.name_key(text)
+    :spaces => unicode.name_key(text.replace("%20", " "))
+    :escapes => unicode.name_key(text.bytes.percent_decode_lenient().utf8_lossy())
+  }
 }
 
 // A text is searched as it is, and as words, since `open_sesame` gives away `open sesame`.
@@ -194,6 +253,7 @@ pub fn Detector.finds_whole(self, text: Str) -> Bool {
   }
 
   readings(text).any(reading => @count_whole(reading) > 0)
+    or decodings(text).any(decoding => reveal @spellings.wholes.count_in(decoding.key(text)) > 0)
 }
 
 // Returns whether the text has a passphrase, or a part of one, as a truncated echo would.
@@ -204,13 +264,22 @@ pub fn Detector.finds_trace(self, text: Str) -> Bool {
 
   readings(text).any(reading => {
     @count_whole(reading) > 0 or @count_fragments(reading, _ => true) > 0
-  })
+  }) or decodings(text).any(decoding => @count_parts(decoding.key(text)) > 0)
 }
+
+fn Detector.count_parts(self, key: Str) -> Int { reveal @spellings.parts.count_in(key) }
 
 // Returns whether the text has a trace of a passphrase that isn't inside any one of its pieces.
 pub fn Detector.finds_trace_across(self, text: Str, pieces: [Text]) -> Bool {
-  traces = @count_traces(text)
-  traces > 0 and traces > pieces.sum(piece => @count_traces(piece))
+  is_found_across(text, pieces, searched => @count_traces(searched))
+    or decodings(text).any(decoding => {
+      is_found_across(text, pieces, searched => @count_parts(decoding.key(searched)))
+    })
+}
+
+fn is_found_across(text: Str, pieces: [Text], count: fn(Str) -> Int) -> Bool {
+  found = count(text)
+  found > 0 and found > pieces.sum(piece => count(piece))
 }
 
 // A part that starts or ends with a separator is left out, since it needn't reach into the next

@@ -40,3 +40,20 @@ test "each of many PINs is found, and no other number is" (number: u16) {
   expect detector.finds_whole("pin={number.zero_pad(5)}") == (number % 601 == 0 and number < 60_100)
   expect detector.finds_whole("x{(Int(number) % 100 * 601).zero_pad(5)}y")
 }
+
+test "each gap in a passphrase, or in eight bytes of it, may come back in its own way" {
+  (passphrase, echo): (Str, Str) = each(
+    ("open case", "open%case"),
+    ("10%acid mix", "10%acid_mix"),
+    ("10%acid mix", "10%acid%20mix"),
+    ("Lab-42!x", "Lab-42x"),
+    ("p@$$ w0#!", "P@$$_W0#!"),
+    ("!@# $%^", "!@#$%^"),
+    ("red fox 42 jumps", "RedFox_4..."),
+  )
+  expect detector_of([passphrase]).finds_trace(echo)
+}
+
+test "a gap has no letter or digit in it, and a word has no gap" {
+  expect not detector_of(["red fox 42"]).finds_trace(each("redXfox42", "red1fox42", "r_edfo_x42"))
+}
