@@ -621,6 +621,37 @@ test "a passphrase is hidden with some of its words joined and others parted" wi
   expect replay_on_fakes(recorded, "", log) == CommandResult { exit_code: 1, stdout }
 }
 
+test "a Turkish passphrase is hidden in capitals" with scenarios {
+  recorded = """
+    > psu UNLOCK kırmızı
+    < psu status=ok
+    > dmm UNLOCK şifre
+    < dmm status=ok
+    > psu LOG?
+    < psu last=none
+    > dmm LOG?
+    < dmm last=none led=sarı
+    """
+  log = """
+    > psu UNLOCK kırmızı
+    < psu status=ok
+    > dmm UNLOCK şifre
+    < dmm status=ok
+    > psu LOG?
+    < psu last="UNLOCK KIRMIZI"
+    > dmm LOG?
+    < dmm last=ŞİFRE led=sari
+    """
+  stdout = """
+    step 3 (line 5), psu: last: expected none, saw <hidden>
+    step 4 (line 7), dmm: last: expected none, saw <hidden>
+    step 4 (line 7), dmm: led: expected sarı, saw sari
+    FAILED: 4 of 4 steps answered, 3 mismatches
+
+    """
+  expect replay_on_fakes(recorded, "", log) == CommandResult { exit_code: 1, stdout }
+}
+
 test "the usage gives --drift" with scenarios {
   with_demo(() => {
     expect run_command("--help").stdout.lines().any(line => {
