@@ -57,3 +57,32 @@ test "each gap in a passphrase, or in eight bytes of it, may come back in its ow
 test "a gap has no letter or digit in it, and a word has no gap" {
   expect not detector_of(["red fox 42"]).finds_trace(each("redXfox42", "red1fox42", "r_edfo_x42"))
 }
+
+test "every letter of a passphrase is found in its other cases" {
+  missed = List
+    .filled_by(0x2_0000, code => code)
+    .filter_map(code => Char.of(u32(code)))
+    .filter(c => unicode.upper("{c}") != unicode.lower("{c}") and unicode.is_letter(c))
+    .filter(c => {
+      detector = detector_of(["1{c}2"])
+      not [unicode.upper("1{c}2"), unicode.lower("1{c}2")].all(echo => detector.finds_trace(echo))
+    })
+
+  expect missed == []
+}
+
+table Letter     | text: Str {
+  dotted         | "i"
+  dotless        | "ı"
+  capital        | "I"
+  dotted_capital | "İ"
+  with_loose_dot | "I\u{307}"
+}
+
+test "any of the four i's may come back as any other" (drawn: List<(Letter, Letter)>) {
+  (start, end): (Str, Str) = each(("ş", "k"), ("", "$$$$$$$$$"))
+  passphrase = start + drawn.map(((sent, _)) => sent.text).join("") + end
+  echo = unicode.upper(start) + drawn.map(((_, came)) => came.text).join("") + end
+  detector = detector_of([passphrase])
+  expect detector.finds_whole(echo) and detector.finds_trace(echo)
+}
