@@ -138,7 +138,8 @@ The report never shows a command, and an error never quotes a file. In the reply
 value but `ok` and `denied` is shown as `<hidden>`. So is any other value that has a passphrase in
 it, or eight bytes in a row of one, whatever its case and whatever stands between its words. Each
 gap may come back empty, or as anything but letters and digits. So `red fox 42` is also found in
-`RedFox_42`, `red%20fox%2042` and `arg1=red arg2=fox arg3=42`. Hidden values are still compared.
+`RedFox_42`, `red%20fox%2042` and `arg1=red arg2=fox arg3=42`. The letters `i`, `ı`, `I` and `İ`
+count as one. Hidden values are still compared.
 
 After the unlock step, a value is shown unless a passphrase is recognized in it. These forms aren't
 recognized:

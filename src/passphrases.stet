@@ -112,12 +112,12 @@ pub fn Detector.add(edit self, passphrase: Passphrase) {
   if 2 * letters.char_count() >= plain.words().list().join("").char_count() {
     spellings.add(words)
     spellings.add(letters)
-    forms.add(words)
+    forms.add(words_of(fold_case(plain)))
   }
 
   for phrase in forms {
-    spellings.wholes.add(phrase.first_bytes(longest_phrase))
-    for part in parts_of(phrase) { spellings.parts.add(part) }
+    spellings.wholes.add(with_plain_i(phrase.first_bytes(longest_phrase)))
+    for part in parts_of(phrase) { spellings.parts.add(with_plain_i(part)) }
   }
 }
 
@@ -142,9 +142,16 @@ fn words_of(text: Str) -> Text {
     .join(" ")
 }
 
+// Unicode folds İ to an i and a loose dot, which would part its word.
+fn fold_case(text: Str) -> Text { unicode.name_key(text).replace("i\u{307}", "ı") }
+
+// Turkish pairs i with İ and ı with I, so all four count as one letter. A phrase is cut into parts
+// before this shortens it.
+fn with_plain_i(folded: Str) -> Text { folded.replace("ı", "i") }
+
 // Returns a spelling's words, between the symbols that it starts and ends with.
 fn phrase_of(spelling: Str) -> Text {
-  key = unicode.name_key(spelling)
+  key = fold_case(spelling)
   (start, rest) = unicode.split_prefix_where(key, c => not is_word_character(c))
   (middle, end) = unicode.split_suffix_where(rest, c => not is_word_character(c))
   unicode.words("{start}{words_of(middle)}{end}").join(" ")
@@ -171,11 +178,11 @@ fn decodings(text: Str) -> List<Decoding> {
 
 // Returns a text as it's searched for phrases.
 fn Decoding.key(self, text: Str) -> Text {
-  match self {
-    :as_written => unicode.name_key(text)
-    :spaces => unicode.name_key(text.replace("%20", " "))
-    :escapes => unicode.name_key(text.bytes.percent_decode_lenient().utf8_lossy())
-  }
+  with_plain_i(match self {
+    :as_written => fold_case(text)
+    :spaces => fold_case(text.replace("%20", " "))
+    :escapes => fold_case(text.bytes.percent_decode_lenient().utf8_lossy())
+  })
 }
 
 // A text is searched as it is, and as words, since `open_sesame` gives away `open sesame`.

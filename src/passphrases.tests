@@ -86,3 +86,9 @@ test "any of the four i's may come back as any other" (drawn: List<(Letter, Lett
   detector = detector_of([passphrase])
   expect detector.finds_whole(echo) and detector.finds_trace(echo)
 }
+
+test "eight bytes of a Turkish passphrase are a trace of it, even if its capitals are shorter" {
+  detector = detector_of(["kırmızı"])
+  expect detector.finds_trace(each("kırmız", "KIRMIZ", "IRMIZI"))
+  expect not detector.finds_trace(each("kırmı", "KIRMI"))
+}
