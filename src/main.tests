@@ -652,6 +652,77 @@ test "a Turkish passphrase is hidden in capitals" with scenarios {
   expect replay_on_fakes(recorded, "", log) == CommandResult { exit_code: 1, stdout }
 }
 
+test "a passphrase is hidden when a display wraps it inside a word" with scenarios {
+  recorded = """
+    > psu UNLOCK open sesame
+    < psu status=ok
+    > dmm UNLOCK hunter2
+    < dmm status=ok
+    > psu DISP?
+    < psu line1=a line2=b
+    > dmm DISP?
+    < dmm line1=a line2=b line3=c
+    > psu MODE?
+    < psu mode=CV
+    """
+  log = """
+    > psu UNLOCK open sesame
+    < psu status=ok
+    > dmm UNLOCK hunter2
+    < dmm status=ok
+    > psu DISP?
+    < psu line1="UNLOCK open se" line2="same"
+    > dmm DISP?
+    < dmm line1=hu line2="nte" line3=r2
+    > psu MODE?
+    < psu mode=CC
+    """
+  stdout = """
+    step 3 (line 5), psu: line1: expected a, saw <hidden>
+    step 3 (line 5), psu: line2: expected b, saw <hidden>
+    step 4 (line 7), dmm: line1: expected a, saw <hidden>
+    step 4 (line 7), dmm: line2: expected b, saw <hidden>
+    step 4 (line 7), dmm: line3: expected c, saw <hidden>
+    step 5 (line 9), psu: mode: expected CV, saw CC
+    FAILED: 5 of 5 steps answered, 6 mismatches
+
+    """
+  expect replay_on_fakes(recorded, "", log) == CommandResult { exit_code: 1, stdout }
+}
+
+test "a wrapped PIN of eight digits is hidden, and readings that make a short one aren't"
+    with scenarios {
+  recorded = """
+    > psu UNLOCK 1234
+    < psu status=ok
+    > dmm UNLOCK 90817263
+    < dmm status=ok
+    > psu READ
+    < psu b=1 c=2
+    > dmm READ
+    < dmm b=1 c=2
+    """
+  log = """
+    > psu UNLOCK 1234
+    < psu status=ok
+    > dmm UNLOCK 90817263
+    < dmm status=ok
+    > psu READ
+    < psu b=12 c=34
+    > dmm READ
+    < dmm b=90817 c=263
+    """
+  stdout = """
+    step 3 (line 5), psu: b: expected 1, saw 12, off by +11
+    step 3 (line 5), psu: c: expected 2, saw 34, off by +32
+    step 4 (line 7), dmm: b: expected 1, saw <hidden>
+    step 4 (line 7), dmm: c: expected 2, saw <hidden>
+    FAILED: 4 of 4 steps answered, 4 mismatches
+
+    """
+  expect replay_on_fakes(recorded, "", log, "--drift") == CommandResult { exit_code: 1, stdout }
+}
+
 test "the usage gives --drift" with scenarios {
   with_demo(() => {
     expect run_command("--help").stdout.lines().any(line => {
