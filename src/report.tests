@@ -313,3 +313,67 @@ test "each gap of a passphrase may come back empty, or as any punctuation" (echo
     }
   }
 }
+
+// Where a display breaks a text, counted in characters, and how it writes the line before that.
+data Break { at: u8, is_quoted: Bool, is_padded: Bool }
+type Breaks = List<Break> where 1 <= it.size <= 4
+
+// Returns the values that a display makes of a text. The first line has UNLOCK before it.
+fn wrap(text: Str, breaks: Breaks) -> List<Text> {
+  var lines = List<Text>(), line = "UNLOCK:"
+  for index, c in text.char_list() {
+    if index > 0
+        and breaks.first_where(each => 1 + Int(each.at) % (text.char_count() - 1) == index)
+          is some(here) {
+      needs_quotes = line.has(' ') or line.has('\t') or line.starts_with(`"`)
+      lines.push(
+        if here.is_padded {
+          quoted("{line}  ")
+        } else if here.is_quoted or needs_quotes {
+          quoted(line)
+        } else {
+          copy line
+        }
+      )
+      line = ""
+    }
+
+    line.push_char(c)
+  }
+
+  lines + [quoted(line)]
+}
+
+// The ticket's one exception is a break between two digits of a short PIN.
+fn parts_a_short_pin(passphrase: Str, values: [Text]) -> Bool {
+  digits = passphrase.bytes.count(byte => byte.is_digit())
+  is_short_pin = digits < 8 and not passphrase.char_list().any(c => unicode.is_letter(c))
+  is_short_pin and values[..values.size - 1].any(value => value.count("7") % 2 == 1)
+}
+
+fn fields_of(values: [Text]) -> List<Text> {
+  List.filled_by(values.size, at => "line{at}={values[at]}")
+}
+
+test "a passphrase that runs on through values is hidden wherever the breaks fall" (
+  echo: Echo,
+  breaks: Breaks,
+) {
+  passphrase = echo.passphrase()
+  values = wrap(echo.text(), breaks)
+  if parts_a_short_pin(passphrase, values) { return }
+
+  reply = fields_of(values).join(" ")
+  blank = fields_of(values.map(_ => "-")).join(" ")
+  expect mismatches("LOG?", blank, reply, passphrase)
+    == List.filled_by(values.size, at => "line{at}: expected -, saw <hidden>")
+  expect mismatches("LOG?", reply, blank, passphrase)
+      .count(line => line.ends_with(": expected <hidden>, saw -"))
+    == values.size
+
+  // A malformed reply's line shows both replies whole.
+  expect mismatches("LOG?", reply, "ERR", passphrase)
+    == ["malformed reply: expected [<hidden>], saw [ERR]"]
+  expect mismatches("LOG?", "", values.map(value => "line={value}").join(" ") + " ?", passphrase)
+    == ["malformed reply: expected [], saw [<hidden>]"]
+}
