@@ -69,7 +69,8 @@ None.
 - An instrument's name, a recorded field's name or a tolerance is hidden if it contains a whole
   passphrase, or the first 64 bytes of one.
 - If a passphrase, or eight bytes in a row of one, runs across a reply's names and values, or across
-  just its values or just its names, all of them are hidden.
+  just its values or just its names, all of them are hidden. Blanks and punctuation beside a break
+  between two values make no difference, except among the symbols at a passphrase's ends.
 - Punctuation is ignored only at a passphrase's ends and between its words, so the passphrase `1234`
   doesn't hide the reading `12.34`. A passphrase that's mostly symbols needs the symbols at its ends
   too, so `p@$$` doesn't hide every `p`.

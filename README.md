@@ -141,11 +141,16 @@ gap may come back empty, or as anything but letters and digits. So `red fox 42` 
 `RedFox_42`, `red%20fox%2042` and `arg1=red arg2=fox arg3=42`. The letters `i`, `ı`, `I` and `İ`
 count as one. Hidden values are still compared.
 
+A passphrase that runs on through several values is hidden wherever the breaks fall, with or without
+quotes, as in `line1="UNLOCK open se" line2=same`. All of that reply's values are then hidden.
+
 After the unlock step, a value is shown unless a passphrase is recognized in it. These forms aren't
 recognized:
 - Another encoding, such as hex, base64 or Latin-1.
 - A PIN that comes back as a number that's written differently, such as `42` for `0042`.
 - A piece of a passphrase of under eight bytes.
+- A passphrase with no letters and under eight digits, if two values part two of its digits. So the
+  PIN `1234` leaves the readings `b=12 c=34` shown.
 - A part of a passphrase in an instrument's name, a recorded field's name or a tolerance.
 
 ## What's proved, and what's tested

@@ -62,6 +62,7 @@ type Spellings {
   // In these, each gap between two words may come back in its own way.
   wholes: Phrases,
   parts: Phrases,
+  short_pins: Phrases,  // kept apart from `parts`, since two readings in a row often make one
 }
 
 spec fn Spellings.has(self, wanted: [u8]) -> Bool {
@@ -88,7 +89,8 @@ pub spec fn Detector.knows(self, passphrase: Passphrase) -> Bool {
 fn Detector.revealed(self) -> read Spellings { reveal @spellings }
 
 pub fn Detector.new() -> Detector {
-  Detector { spellings: Hidden(Spellings { wholes: Phrases.new(), parts: Phrases.new() }) }
+  spellings = Spellings { wholes: Phrases.new(), parts: Phrases.new(), short_pins: Phrases.new() }
+  Detector { spellings: Hidden(spellings) }
 }
 
 pub fn Detector.add(edit self, passphrase: Passphrase) {
@@ -117,8 +119,14 @@ pub fn Detector.add(edit self, passphrase: Passphrase) {
 
   for phrase in forms {
     spellings.wholes.add(with_plain_i(phrase.first_bytes(longest_phrase)))
-    for part in parts_of(phrase) { spellings.parts.add(with_plain_i(part)) }
+    edit parts = if is_short_pin(phrase) { spellings.short_pins } else { spellings.parts }
+    for part in parts_of(phrase) { parts.add(with_plain_i(part)) }
   }
+}
+
+fn is_short_pin(phrase: Str) -> Bool {
+  digits = phrase.replace(" ", "").char_list()
+  digits.size < 8 and digits.all(c => unicode.is_digit(c))
 }
 
 fn Spellings.add(edit self, spelling: Str) {
@@ -274,7 +282,9 @@ pub fn Detector.finds_trace(self, text: Str) -> Bool {
   }) or decodings(text).any(decoding => @count_parts(decoding.key(text)) > 0)
 }
 
-fn Detector.count_parts(self, key: Str) -> Int { reveal @spellings.parts.count_in(key) }
+fn Detector.count_parts(self, key: Str) -> Int {
+  reveal @spellings.parts.count_in(key) + reveal @spellings.short_pins.count_in(key)
+}
 
 // Returns whether the text has a trace of a passphrase that isn't inside any one of its pieces.
 pub fn Detector.finds_trace_across(self, text: Str, pieces: [Text]) -> Bool {
@@ -282,6 +292,26 @@ pub fn Detector.finds_trace_across(self, text: Str, pieces: [Text]) -> Bool {
     or decodings(text).any(decoding => {
       is_found_across(text, pieces, searched => @count_parts(decoding.key(searched)))
     })
+}
+
+// Returns whether a trace of a passphrase, other than a short PIN, runs on from one line to the
+// next, as on a display that wraps. Punctuation beside a break may be the passphrase's own, or the
+// display's, so the lines are joined both with it and without.
+pub fn Detector.finds_trace_wrapped(self, lines: [Text]) -> Bool {
+  unpadded = lines.map(line => copy unicode.trim(line))
+  bare = lines.map(line => copy unicode.trim_where(line, c => not is_word_character(c)))
+  @finds_part_across(unpadded) or (bare != unpadded and @finds_part_across(bare))
+}
+
+fn Detector.finds_part_across(self, pieces: [Text]) -> Bool {
+  text = pieces.join("")
+  decodings(text).any(decoding => {
+    is_found_across(
+      text,
+      pieces,
+      searched => reveal @spellings.parts.count_in(decoding.key(searched)),
+    )
+  })
 }
 
 fn is_found_across(text: Str, pieces: [Text], count: fn(Str) -> Int) -> Bool {

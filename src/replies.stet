@@ -11,6 +11,7 @@ pub const blanks = ascii_set(" \t")
 pub const name_characters =
   ascii_set_where(c => c is 'a'..='z' | 'A'..='Z' | '0'..='9' | '_' | '-' | '.')
 
+const name_ends = ascii_set(" \t=")
 const special_in_quotes = ascii_set(`"\`)
 
 // Instruments and fields are named by the same rule.
@@ -117,6 +118,28 @@ fn read_quoted(edit scanner: scan.Scanner) -> Meaning? {
       return none
     }
   }
+}
+
+// Returns the text of whatever looks like a value, even if the reply is malformed. A word that has
+// no name counts as one.
+pub fn loose_values(reply: Str) -> List<Text> {
+  var scanner = scan.new(reply), values = List<Text>()
+  while not scanner.is_at_end() {
+    word = scanner.eat_until_one_of(name_ends)
+    if not scanner.eat("=") {
+      values.push(word)
+    } else if scanner.eat(`"`) {
+      start = scanner.offset()
+      meaning = read_quoted(edit scanner)
+      values.push(if meaning is some(:text(text)) { text } else { scanner.text_since(start) })
+    } else {
+      values.push(scanner.eat_until_one_of(blanks))
+    }
+
+    scanner.skip_while(blanks)
+  }
+
+  values
 }
 
 // Returns text as it's written between quotes.

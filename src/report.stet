@@ -138,7 +138,12 @@ fn write_stop(edit page: Page, index: Size, step: Step, stop: Stop, detector: De
 fn write_malformed(edit page: Page, index: Size, step: Step, reply: [u8], detector: Detector) {
   start_line(edit page, index, step, detector)
   page.say("malformed reply: expected [")
-  _ = show_value(edit page, step.reply.written, step, detector)
+  if splits_passphrase(step.reply, detector) {
+    page.say(hidden)
+  } else {
+    _ = show_value(edit page, step.reply.written, step, detector)
+  }
+
   page.say("], saw [")
   _ = show_value(edit page, reply.utf8_lossy(), step, detector)
   page.say("]\n")
@@ -271,10 +276,17 @@ fn write_drift(edit page: Page, recorded: Str, seen: Str, step: Step, detector: 
 // would be recognized alone. Nor would its words in `arg1=my arg2=key arg3=42`.
 fn splits_passphrase(reply: Reply, detector: Detector) -> Bool {
   names = reply.fields.keys()
-  values = reply.fields.map((_, value) => copy value.written)
-  detector.finds_trace_across(reply.written, names + values)
-    or detector.finds_trace_across(values.join(" "), values)
+  values = reply.fields.values()
+  detector.finds_trace_across(reply.written, names + values.map(value => copy value.written))
+    or runs_through(values, detector)
     or detector.finds_trace_across(names.join(" "), names)
+}
+
+// Returns whether a passphrase runs through these values, broken between its words or inside one.
+fn runs_through(values: [Value], detector: Detector) -> Bool {
+  written = values.map(value => copy value.written)
+  detector.finds_trace_across(written.join(" "), written)
+    or detector.finds_trace_wrapped(values.map(value => copy value.as_text()))
 }
 
 fn show_field(edit page: Page, side: Side, step: Step, detector: Detector) -> Text? {
@@ -336,6 +348,9 @@ fn lists_passphrase(text: Str, detector: Detector) -> Bool {
   if not text.has('=') { return false }
 
   pairs = text.words().map(word => word.cut('='))
+  values = replies.loose_values(text)
   detector.finds_trace(pairs.map(((name, _)) => name).join(" "))
     or detector.finds_trace(pairs.map(((name, value)) => value else name).join(" "))
+    or detector.finds_trace(values.join(" "))
+    or detector.finds_trace_wrapped(values)
 }

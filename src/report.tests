@@ -109,6 +109,27 @@ test "a passphrase is hidden when it comes back as a word in each field" {
     == ["malformed reply: expected [], saw [<hidden>]"]
 }
 
+test "a passphrase that wraps is hidden, even if it's mostly symbols or the reply is malformed" {
+  (passphrase, reply): (Str, Str) = each(
+    ("p@$$ w0#!", `a="UNLOCK p@$$" b="w0#!"`),
+    ("!@#$%", `a="!@" b=#$%`),
+    ("hunter2!", "a=hunter2 b=!"),
+    ("hunter2", `a="| hun- |" b="| ter2 |"`),
+    ("cafe\u{301} 1", `a=cafe b="` + "\u{301} 1\""),
+    ("12 34 56", "a=1234 b=56"),
+    ("pw=abc 42", `a="UNLOCK pw=abc" b="42"`),
+  )
+  expect mismatches("LOG?", "a=x b=x", reply, passphrase)
+    == ["a: expected x, saw <hidden>", "b: expected x, saw <hidden>"]
+  expect mismatches("LOG?", reply, "{reply} ?", passphrase)
+    == ["malformed reply: expected [<hidden>], saw [<hidden>]"]
+}
+
+test "a display that has no quotes around its spaces is hidden, and so is one that's cut short" {
+  expect mismatches("LOG?", "", each("a=UNLOCK open se b=same", `a="open se" b="same`))
+    == ["malformed reply: expected [], saw [<hidden>]"]
+}
+
 test "readings that only have a PIN's digits, with something between them, are shown" {
   expect mismatches("READ", "a=12.34 b=12 c=34", "a=1.234 b=123 c=4", passphrase: "1234")
     == ["a: expected 12.34, saw 1.234", "b: expected 12, saw 123", "c: expected 34, saw 4"]
