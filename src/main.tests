@@ -723,6 +723,39 @@ test "a wrapped PIN of eight digits is hidden, and readings that make a short on
   expect replay_on_fakes(recorded, "", log, "--drift") == CommandResult { exit_code: 1, stdout }
 }
 
+test "the report doesn't put a passphrase's words back in order" with scenarios {
+  recorded = """
+    > psu UNLOCK open sesame
+    < psu status=ok
+    > psu LOG?
+    < psu arg1=none arg2=none
+    > psu ARGS?
+    < psu arg1=none len1=4 arg2=none
+    > psu DOOR?
+    < psu door=shut
+    """
+  log = """
+    > psu UNLOCK open sesame
+    < psu status=ok
+    > psu LOG?
+    < psu arg2=sesame arg1=open
+    > psu ARGS?
+    < psu arg1=open len1=4 arg2=sesame
+    > psu DOOR?
+    < psu door=open
+    """
+  stdout = """
+    step 2 (line 3), psu: arg1: expected none, saw <hidden>
+    step 2 (line 3), psu: arg2: expected none, saw <hidden>
+    step 3 (line 5), psu: arg1: expected none, saw <hidden>
+    step 3 (line 5), psu: arg2: expected none, saw <hidden>
+    step 4 (line 7), psu: door: expected shut, saw open
+    FAILED: 4 of 4 steps answered, 5 mismatches
+
+    """
+  expect replay_on_fakes(recorded, "", log) == CommandResult { exit_code: 1, stdout }
+}
+
 test "the usage gives --drift" with scenarios {
   with_demo(() => {
     expect run_command("--help").stdout.lines().any(line => {
