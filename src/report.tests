@@ -398,3 +398,42 @@ test "a passphrase that runs on through values is hidden wherever the breaks fal
   expect mismatches("LOG?", "", values.map(value => "line={value}").join(" ") + " ?", passphrase)
     == ["malformed reply: expected [], saw [<hidden>]"]
 }
+
+// What's recorded after a field of the echo. None of these adds a seen value to the report.
+type Filler = nothing | matching_field | missing_field
+
+test "a passphrase that only reads down the report's lines is hidden" (
+  echo: Echo,
+  breaks: Breaks,
+  places: [u8; 5],
+  fillers: [Filler; 5],
+) {
+  passphrase = echo.passphrase()
+  values = wrap(echo.text(), breaks)
+  if parts_a_short_pin(passphrase, values) { return }
+
+  var blank = "", ordered = "", shuffled = List<(u8, Text)>(), matching = ""
+  for at, field in fields_of(values) {
+    filler = fillers[at]
+    blank.add(" line{at}=-")
+    ordered.add(" {field}")
+    shuffled.push((places[at], field))
+    if filler is :nothing { continue }
+
+    blank.add(" f{at}=x")
+    if filler is :matching_field {
+      ordered.add(" f{at}=x")
+      shuffled.push((places[at], "f{at}=x"))
+      matching.add(" f{at}=x")
+    }
+  }
+
+  seen = shuffled.sorted_by(((place, _)) => place).map(((_, field)) => field).join(" ")
+  expect mismatches("LOG?", blank, seen, passphrase).filter(line => line.starts_with("line"))
+    == List.filled_by(values.size, at => "line{at}: expected -, saw <hidden>")
+
+  // The expected side is always in order, but its matching fields aren't listed.
+  expect mismatches("LOG?", ordered, matching, passphrase)
+      .count(line => line.ends_with(": expected <hidden>, saw <no such field>"))
+    == values.size
+}
