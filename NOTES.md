@@ -71,6 +71,8 @@ None.
 - If a passphrase, or eight bytes in a row of one, runs across a reply's names and values, or across
   just its values or just its names, all of them are hidden. Blanks and punctuation beside a break
   between two values make no difference, except among the symbols at a passphrase's ends.
+- So are they if it runs down the values that the report lists for that reply. A trace counts as the
+  point that its line names, if any, and a value with a passphrase of its own may be skipped.
 - Punctuation is ignored only at a passphrase's ends and between its words, so the passphrase `1234`
   doesn't hide the reading `12.34`. A passphrase that's mostly symbols needs the symbols at its ends
   too, so `p@$$` doesn't hide every `p`.

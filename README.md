@@ -142,7 +142,9 @@ gap may come back empty, or as anything but letters and digits. So `red fox 42` 
 count as one. Hidden values are still compared.
 
 A passphrase that runs on through several values is hidden wherever the breaks fall, with or without
-quotes, as in `line1="UNLOCK open se" line2=same`. All of that reply's values are then hidden.
+quotes, as in `line1="UNLOCK open se" line2=same`. All of that reply's values are then hidden. So
+are they if it runs through the values that the report lists for the step, read down the lines, on
+either the expected side or the seen side.
 
 After the unlock step, a value is shown unless a passphrase is recognized in it. These forms aren't
 recognized:
@@ -151,6 +153,8 @@ recognized:
 - A piece of a passphrase of under eight bytes.
 - A passphrase with no letters and under eight digits, if two values part two of its digits. So the
   PIN `1234` leaves the readings `b=12 c=34` shown.
+- Pieces in any order but the reply's own or the report's, such as `arg1=sesame arg2=open` if that's
+  the recorded order too. Nor are pieces put together from both sides of a step, or from two steps.
 - A part of a passphrase in an instrument's name, a recorded field's name or a tolerance.
 
 ## What's proved, and what's tested

@@ -166,9 +166,19 @@ fn write_fields(
     last write_values returned shown and shown.0 == some(wanted) and shown.1 == some(got)
   }
 
+  comparisons = names.map(name => {
+    matching.compare_traces(
+      try step.reply.fields.get(name),
+      try seen.fields.get(name),
+      tolerances.find(step.instrument, name),
+    )
+  })
+
   is_recorded_unsafe = splits_passphrase(step.reply, detector)
+    or reads_down(listed_values(step.reply, names, comparisons), detector)
   is_seen_unsafe = splits_passphrase(seen, detector)
-  for name in names {
+    or reads_down(listed_values(seen, names, comparisons), detector)
+  for at, name in names {
     recorded = step.reply.fields.get(name)
     start_line(edit page, index, step, detector)
 
@@ -189,6 +199,7 @@ fn write_fields(
       edit page,
       Side { value: recorded, is_unsafe: is_recorded_unsafe },
       Side { value: seen.fields.get(name), is_unsafe: is_seen_unsafe },
+      comparisons[at],
       entry,
       step,
       detector,
@@ -211,18 +222,13 @@ fn write_values(
   edit page: Page,
   recorded: Side,
   seen: Side,
+  comparison: traces.Comparison?,
   entry: read Entry?,
   step: Step,
   detector: Detector,
 ) -> (Text?, Text?) {
   claim if result.0 is some(expected) { Page.quote(text: expected) called }
   claim if result.1 is some(saw) { Page.quote(text: saw) called }
-
-  comparison = if recorded.value is some(wanted) and seen.value is some(got) {
-    matching.compare_traces(wanted, got, entry)
-  } else {
-    none
-  }
 
   match comparison {
     some(:other_size(wanted, got)) => {
@@ -280,6 +286,35 @@ fn splits_passphrase(reply: Reply, detector: Detector) -> Bool {
   detector.finds_trace_across(reply.written, names + values.map(value => copy value.written))
     or runs_through(values, detector)
     or detector.finds_trace_across(names.join(" "), names)
+}
+
+// Returns what a step's lines give of one of its replies, from the top down. Of a trace, that's one
+// point at most.
+fn listed_values(reply: Reply, names: [Text], comparisons: [traces.Comparison?]) -> List<Value> {
+  var listed = List<Value>()
+  for at, name in names {
+    value = reply.fields.get(name) else continue
+    match comparisons[at] {
+      none => listed.push(value)
+      some(:out_of_tolerance(_, _, first)) => {
+        point = traces.point(value.written, first) else panic("the point was compared")
+        listed.push(Value { written: point, meaning: :text(point) })
+      }
+      some(:other_size(_, _) | :matched) => {}
+    }
+  }
+
+  listed
+}
+
+// The report can bring together what a reply kept apart, since it leaves out the fields that match,
+// and lists the rest in the recording's order. A reader also skips a value that's hidden anyway.
+fn reads_down(listed: [Value], detector: Detector) -> Bool {
+  if runs_through(listed, detector) { return true }
+  if listed.size < 3 { return false }
+
+  shown = listed.filter(value => not detector.finds_trace(value.written))
+  shown.size < listed.size and runs_through(shown, detector)
 }
 
 // Returns whether a passphrase runs through these values, broken between its words or inside one.

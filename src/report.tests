@@ -130,6 +130,26 @@ test "a display that has no quotes around its spaces is hidden, and so is one th
     == ["malformed reply: expected [], saw [<hidden>]"]
 }
 
+test "the points that are listed of traces are read down the lines, and their sizes aren't" {
+  expect mismatches("READ", "volts=0,0 amps=0,0", "volts=31,9 amps=0,75", "31 75")
+    .all(line => line.ends_with(", saw <hidden>"))
+  expect mismatches("READ", "a=x volts=0,0 b=x", "a=open volts=0,0,0 b=sesame") == [
+    "a: expected x, saw <hidden>",
+    "volts: expected 2 points, saw 3",
+    "b: expected x, saw <hidden>",
+  ]
+}
+
+test "a hidden value between two lines doesn't keep their words apart" {
+  expect mismatches("LOG?", "a=x b=x c=x", "a=open b=UNLOCK_open_sesame c=sesame")
+    == ["a", "b", "c"].map(name => "{name}: expected x, saw <hidden>")
+}
+
+test "neither the two sides together, nor any other order, is searched" {
+  expect mismatches("LOG?", "a=open b=x", "a=sesame b=open")
+    == ["a: expected open, saw sesame", "b: expected x, saw open"]
+}
+
 test "readings that only have a PIN's digits, with something between them, are shown" {
   expect mismatches("READ", "a=12.34 b=12 c=34", "a=1.234 b=123 c=4", passphrase: "1234")
     == ["a: expected 12.34, saw 1.234", "b: expected 12, saw 123", "c: expected 34, saw 4"]
