@@ -23,6 +23,8 @@ None.
     to six significant digits.
 11. `--drift` only adds to the ends of mismatch lines. It changes nothing that's sent, no count and
     no exit code.
+12. Every reply that a built-in fake repeats is counted in the report's last line.
+13. Hiding a passphrase changes no count and no exit code.
 
 ## Other rules
 - The user names the fakes, by `--fakes` or `--bus`. They're never made from the recording unasked,
@@ -80,4 +82,5 @@ None.
   between two words counts as one byte, even if it comes back empty.
 - A built-in fake answers `status=denied` to an unknown passphrase, `error=locked` to a command
   while it's locked, and `error=unknown_command` to one that isn't in its log. If there's no fake
-  for an instrument, the replay stops.
+  for an instrument, the replay stops. If its log has one of those replies for a step, giving that
+  again is a repeat like any other.

@@ -118,7 +118,7 @@ an unexpected `error=overheat` is still a mismatch. So are these, whatever is ig
 
 Nothing is ignored silently. Each field of each reply that `ignore` accepted is counted, if it would
 have been a mismatch with an empty tolerance file. Unless the count is 0, the report's last line
-ends with it. It doesn't change the exit code.
+gives it. It doesn't change the exit code.
 
     PASSED: 412 of 412 steps answered, 0 mismatches, 201 differences ignored
 
@@ -126,6 +126,12 @@ ends with it. It doesn't change the exit code.
 **`--fakes LOG`** uses built-in fakes. LOG is written like a recording, and says what they answer. A
 fake gives a command's logged replies in turn, and then repeats the last. If it has an `UNLOCK`
 there, it stays locked until it gets that passphrase.
+
+A log that ends early can still pass, so the last line ends with how many steps got a repeated
+reply, if any did. That includes unlocks and steps that didn't match, but not a fake's own
+`error=locked`, `error=unknown_command` or `status=denied`. It doesn't change the exit code.
+
+    PASSED: 1,000 of 1,000 steps answered, 0 mismatches, 999 replies repeated
 
 **`--bus HOST:PORT`** uses your own controller or firmware simulator, over plain TCP. That isn't
 encrypted, so keep it on a network that you trust with the passphrases. Each request is one line,

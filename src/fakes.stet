@@ -5,7 +5,7 @@ import ./recording { Request, Step }
 import ./replies
 
 // The replies to one request, which are given in turn. The last one repeats.
-type Script { replies: List<Text> = [], next: Size = 0 }
+type Script { replies: List<Text> = [], played: Int = 0 }
 
 type Instrument {
   is_locked: Bool = false,
@@ -25,6 +25,17 @@ pub fn Fakes.new(take log: List<Step>) -> Fakes {
   }
 
   Fakes { instruments }
+}
+
+// Returns how many steps were answered with a logged reply that had been given already.
+pub fn Fakes.repeats(self) -> Int {
+  var total = 0
+  for _, fake in @instruments {
+    for _, script in fake.unlocks { total += script.repeats() }
+    for _, script in fake.commands { total += script.repeats() }
+  }
+
+  total
 }
 
 pub Fakes is Bus {
@@ -65,7 +76,8 @@ fn Instrument.command(edit self, text: Str) -> Text {
 }
 
 fn Script.play(edit self) -> Text {
-  reply = @replies[@next]
-  if @next + 1 < @replies.size { @next += 1 }
-  reply
+  @played += 1
+  @replies[min(@played, @replies.size) - 1]
 }
+
+fn Script.repeats(self) -> Int { max(@played - @replies.size, 0) }

@@ -125,13 +125,19 @@ fn run(options: Options) -> verdict.Outcome {
       }
   }
 
-  claim before report.write(judged, steps, tolerances, _, _) {
+  claim before report.write(judged, steps, tolerances, _, _, _) {
     any verdict.judge(judged_steps, _, limits) returned found {
       identical(found, judged) and identical(judged_steps, steps) and identical(limits, tolerances)
     }
   }
 
-  claim before report.write(_, _, _, _, shows_drift) { shows_drift == options.drift }
+  claim before report.write(_, _, _, _, shows_drift, _) { shows_drift == options.drift }
+
+  // The repeats are those that the fakes counted once the replay was over, and a bus has none.
+  claim before Fakes.repeats(_) { replay.run returned _ }
+  claim before report.write(_, _, _, _, _, repeats) {
+    if options.bus is none { Fakes.repeats returned repeats } else { repeats == 0 }
+  }
 
   claim if succeeds {
     io.write_stdout returned _ and last verdict.judge returned judged and result == judged.outcome()
@@ -150,18 +156,20 @@ fn run(options: Options) -> verdict.Outcome {
 
   var detector = Detector.new()
   note_passphrases(edit detector, steps)
-  transcript = if options.bus is some(address) {
+  (transcript, repeats) = if options.bus is some(address) {
     connected = TcpBus.connect(address, options.timeout) catch e { fail Failure.unreachable(e) }
-    with Bus = take connected { replay.run(steps) }
+    with Bus = take connected { (replay.run(steps), 0) }
   } else {
     file = options.fakes else panic("Options has either --fakes or --bus")
     log = load("the fakes' log", file, recording.parse)
     note_passphrases(edit detector, log)
-    with Bus = Fakes.new(log) { replay.run(steps) }
+    var instruments = Fakes.new(log)
+    answers = with Bus = edit instruments { replay.run(steps) }
+    (answers, instruments.repeats())
   }
 
   judged = verdict.judge(steps, transcript, tolerances)
-  page = report.write(judged, steps, tolerances, detector, options.drift)
+  page = report.write(judged, steps, tolerances, detector, options.drift, repeats)
   io.write_stdout(page.text) catch _ { fail Failure.output_lost }
   judged.outcome()
 }

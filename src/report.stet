@@ -36,6 +36,7 @@ pub fn write(
   tolerances: Tolerances,
   detector: Detector,
   shows_drift: Bool = false,
+  repeats: Int = 0,
 ) -> Page {
   claim before Page.quote(_, text) { is_safe(text, detector) }
 
@@ -52,12 +53,13 @@ pub fn write(
   claim start_line.calls.size == mismatch_count(verdict.findings) + Int(verdict.stop is not none)
   claim if verdict.stop is some(stop) { write_stop(index: verdict.answered, stop: stop) called }
   claim write_summary called
-  claim before write_summary(_, outcome, answered, total, mismatches, ignored) {
+  claim before write_summary(_, outcome, answered, total, mismatches, ignored, repeated) {
     outcome == verdict.outcome()
       and answered == verdict.answered
       and total == steps.size
       and mismatches == mismatch_count(verdict.findings)
       and ignored == verdict.ignored
+      and repeated == repeats
   }
 
   var page = Page.new(), mismatches = 0
@@ -86,6 +88,7 @@ pub fn write(
     steps.size,
     mismatches,
     verdict.ignored,
+    repeats,
   )
   page
 }
@@ -97,6 +100,7 @@ fn write_summary(
   steps: Int,
   mismatches: Int,
   ignored: Int,
+  repeats: Int,
 ) {
   page.say(heading(outcome))
   page.say(": ")
@@ -110,6 +114,12 @@ fn write_summary(
     page.say(", ")
     page.say_count(ignored)
     page.say(if ignored == 1 { " difference ignored" } else { " differences ignored" })
+  }
+
+  if repeats > 0 {
+    page.say(", ")
+    page.say_count(repeats)
+    page.say(if repeats == 1 { " reply repeated" } else { " replies repeated" })
   }
 
   page.say("\n")
