@@ -63,6 +63,7 @@ type Spellings {
   wholes: Phrases,
   parts: Phrases,
   short_pins: Phrases,  // kept apart from `parts`, since two readings in a row often make one
+  phrased: Set<Text> = Set(),  // the passphrases that are in those three
 }
 
 spec fn Spellings.has(self, wanted: [u8]) -> Bool {
@@ -101,27 +102,31 @@ pub fn Detector.add(edit self, passphrase: Passphrase) {
 
   plain = (reveal passphrase).trim().lower_ascii()
   unquoted = plain.trim_chars(`"`)  // An instrument may take the quotes off `UNLOCK "sesame"`.
+  written = [copy plain, copy unquoted, replies.escape(plain), replies.escape(unquoted)]
   edit spellings = reveal @spellings
-  var forms = Set<Text>()
-  for spelling in [copy plain, copy unquoted, replies.escape(plain), replies.escape(unquoted)] {
-    spellings.add(spelling)
-    forms.add(phrase_of(spelling))
-  }
+  for spelling in written { spellings.add(spelling) }
 
   // Words don't give away a passphrase that's mostly symbols, and the p of `p@$$` is everywhere.
   words = words_of(plain)
   letters = words.replace(" ", "")
-  if 2 * letters.char_count() >= plain.words().list().join("").char_count() {
+  is_mostly_words = 2 * letters.char_count() >= plain.words().list().join("").char_count()
+  if is_mostly_words {
     spellings.add(words)
     spellings.add(letters)
-    forms.add(words_of(fold_case(plain)))
   }
 
-  for phrase in forms {
-    spellings.wholes.add(with_plain_i(phrase.first_bytes(longest_phrase)))
-    edit parts = if is_short_pin(phrase) { spellings.short_pins } else { spellings.parts }
-    for part in parts_of(phrase) { parts.add(with_plain_i(part)) }
+  // A passphrase is usually added many times, and making its phrases takes the longest.
+  if spellings.phrased.add(plain) {
+    var forms = Set.of(Set.of(written).map(spelling => phrase_of(spelling)))
+    if is_mostly_words { forms.add(words_of(fold_case(plain))) }
+    for phrase in forms { spellings.add_phrase(phrase) }
   }
+}
+
+fn Spellings.add_phrase(edit self, phrase: Str) {
+  @wholes.add(with_plain_i(phrase.first_bytes(longest_phrase)))
+  edit parts = if is_short_pin(phrase) { @short_pins } else { @parts }
+  for part in parts_of(phrase) { parts.add(with_plain_i(part)) }
 }
 
 fn is_short_pin(phrase: Str) -> Bool {
@@ -144,10 +149,18 @@ fn Spellings.add(edit self, spelling: Str) {
 // Returns just the letters and digits, in lower case, with one space wherever anything else parted
 // them.
 fn words_of(text: Str) -> Text {
-  unicode
-    .split_where(unicode.name_key(text), c => not is_word_character(c))
-    .filter(word => not word.is_empty())
-    .join(" ")
+  var words = "", is_in_gap = false
+  words.reserve(text.size)
+  for c in unicode.name_key(text).chars {
+    if is_word_character(c) {
+      if is_in_gap and not words.is_empty() { words.push(' ') }
+      words.push_char(c)
+    }
+
+    is_in_gap = not is_word_character(c)
+  }
+
+  words
 }
 
 // Unicode folds İ to an i and a loose dot, which would part its word.
@@ -180,12 +193,15 @@ fn parts_of(phrase: Str) -> List<Str> {
 // happen.
 type Decoding = as_written | spaces | escapes
 
-fn decodings(text: Str) -> List<Decoding> {
-  if text.has('%') { Decoding.all.list() } else { [:as_written] }
+fn decodings(text: Str) -> [Decoding] {
+  if text.has('%') { Decoding.all[..] } else { Decoding.all[..1] }
 }
 
 // Returns a text as it's searched for phrases.
 fn Decoding.key(self, text: Str) -> Text {
+  // Most of a report is ASCII, for which this is the same and quicker.
+  if self is :as_written and text.is_ascii() { return text.lower_ascii() }
+
   with_plain_i(match self {
     :as_written => fold_case(text)
     :spaces => fold_case(text.replace("%20", " "))
@@ -195,7 +211,13 @@ fn Decoding.key(self, text: Str) -> Text {
 
 // A text is searched as it is, and as words, since `open_sesame` gives away `open sesame`.
 fn readings(text: Str) -> [Text; 2] {
-  [text.lower_ascii(), words_of(text.bytes.percent_decode_lenient().utf8_lossy())]
+  words = if text.has('%') {
+    words_of(text.bytes.percent_decode_lenient().utf8_lossy())
+  } else {
+    words_of(text)
+  }
+
+  [text.lower_ascii(), words]
 }
 
 // Returns how many times a whole passphrase appears in a reading.
@@ -287,7 +309,7 @@ fn Detector.count_parts(self, key: Str) -> Int {
 }
 
 // Returns whether the text has a trace of a passphrase that isn't inside any one of its pieces.
-pub fn Detector.finds_trace_across(self, text: Str, pieces: [Text]) -> Bool {
+pub fn Detector.finds_trace_across(self, text: Str, pieces: [Str]) -> Bool {
   is_found_across(text, pieces, searched => @count_traces(searched))
     or decodings(text).any(decoding => {
       is_found_across(text, pieces, searched => @count_parts(decoding.key(searched)))
@@ -297,13 +319,13 @@ pub fn Detector.finds_trace_across(self, text: Str, pieces: [Text]) -> Bool {
 // Returns whether a trace of a passphrase, other than a short PIN, runs on from one line to the
 // next, as on a display that wraps. Punctuation beside a break may be the passphrase's own, or the
 // display's, so the lines are joined both with it and without.
-pub fn Detector.finds_trace_wrapped(self, lines: [Text]) -> Bool {
-  unpadded = lines.map(line => copy unicode.trim(line))
-  bare = lines.map(line => copy unicode.trim_where(line, c => not is_word_character(c)))
+pub fn Detector.finds_trace_wrapped(self, lines: [Str]) -> Bool {
+  unpadded = lines.map(line => unicode.trim(line))
+  bare = lines.map(line => unicode.trim_where(line, c => not is_word_character(c)))
   @finds_part_across(unpadded) or (bare != unpadded and @finds_part_across(bare))
 }
 
-fn Detector.finds_part_across(self, pieces: [Text]) -> Bool {
+fn Detector.finds_part_across(self, pieces: [Str]) -> Bool {
   text = pieces.join("")
   decodings(text).any(decoding => {
     is_found_across(
@@ -314,7 +336,7 @@ fn Detector.finds_part_across(self, pieces: [Text]) -> Bool {
   })
 }
 
-fn is_found_across(text: Str, pieces: [Text], count: fn(Str) -> Int) -> Bool {
+fn is_found_across(text: Str, pieces: [Str], count: fn(Str) -> Int) -> Bool {
   found = count(text)
   found > 0 and found > pieces.sum(piece => count(piece))
 }

@@ -5,7 +5,16 @@ import unicode
 // A tree of the phrases' characters, in which those that start alike share their first nodes.
 pub type Phrases { nodes: List<Node>, children: Map<(Int, Char), Int> }
 
-type Node { is_gap: Bool, gap_after: Int? = none, ends_phrase: Bool = false }
+type Node {
+  is_gap: Bool,
+  gap_after: Int? = none,
+  ends_phrase: Bool = false,
+  child_bits: u64 = 0,  // has `bit_of` each child's character, which saves most lookups
+}
+
+fn bit_of(c: Char) -> u64 { u64(1) << (Int(c) % 64) }
+
+fn Node.may_lead_to(self, c: Char) -> Bool { (@child_bits & bit_of(c)) != 0 }
 
 const root = 0
 
@@ -20,7 +29,7 @@ pub fn Phrases.add(edit self, phrase: Str) {
     fresh = @nodes.size
     next: Int = @children.get_or_insert((at, c), fresh)
     if next == fresh { @nodes.push(Node { is_gap: c == ' ' }) }
-    if c == ' ' { @nodes[at].gap_after = next }
+    if c == ' ' { @nodes[at].gap_after = next } else { @nodes[at].child_bits |= bit_of(c) }
     at = next
   }
 
@@ -33,19 +42,20 @@ pub fn Phrases.count_in(self, text: Str) -> Int {
 
   var total = 0, reached = List<Int>(), next = List<Int>()
   for c in text.chars {
+    if @nodes[root].may_lead_to(c) { reached.push(root) }
+    if reached.is_empty() { continue }
+
     for at in reached {
       if @nodes[at].is_gap and not is_word_character(c) { next.push(at) }
     }
 
-    // A space in the text can only be a part of a gap.
-    if c != ' ' {
-      reached.push(root)
-      for at in reached {
-        child = @children.get((at, c)) else continue
-        next.push(child)
-        if @nodes[child].ends_phrase { total += 1 }
-        if @nodes[child].gap_after is some(gap) { _ = next.push_unique(gap) }
-      }
+    for at in reached {
+      // A space in the text can only be a part of a gap.
+      if c == ' ' or not @nodes[at].may_lead_to(c) { continue }
+      child = @children.get((at, c)) else continue
+      next.push(child)
+      if @nodes[child].ends_phrase { total += 1 }
+      if @nodes[child].gap_after is some(gap) { _ = next.push_unique(gap) }
     }
 
     swap(edit reached, edit next)

@@ -291,11 +291,11 @@ fn write_drift(edit page: Page, recorded: Str, seen: Str, step: Step, detector: 
 // An unquoted passphrase such as `my key=42` reads as parts of several fields, and none of them
 // would be recognized alone. Nor would its words in `arg1=my arg2=key arg3=42`.
 fn splits_passphrase(reply: Reply, detector: Detector) -> Bool {
-  names = reply.fields.keys()
+  names = reply.fields.map((name, _) => name[..])
   values = reply.fields.values()
-  detector.finds_trace_across(reply.written, names + values.map(value => copy value.written))
+  detector.finds_trace_across(reply.written, names + values.map(value => value.written[..]))
     or runs_through(values, detector)
-    or detector.finds_trace_across(names.join(" "), names)
+    or (names.size > 1 and detector.finds_trace_across(names.join(" "), names))
 }
 
 // Returns what a step's lines give of one of its replies, from the top down. Of a trace, that's one
@@ -329,9 +329,11 @@ fn reads_down(listed: [Value], detector: Detector) -> Bool {
 
 // Returns whether a passphrase runs through these values, broken between its words or inside one.
 fn runs_through(values: [Value], detector: Detector) -> Bool {
-  written = values.map(value => copy value.written)
+  if values.size < 2 { return false }
+
+  written = values.map(value => value.written[..])
   detector.finds_trace_across(written.join(" "), written)
-    or detector.finds_trace_wrapped(values.map(value => copy value.as_text()))
+    or detector.finds_trace_wrapped(values.map(value => value.as_text()))
 }
 
 fn show_field(edit page: Page, side: Side, step: Step, detector: Detector) -> Text? {
@@ -383,7 +385,7 @@ fn printable(written: Str, step: Step, detector: Detector) -> Text? {
 
   escaped = error.printable(written, Int.max_value())
   is_unsafe = detector.finds_trace(written)
-    or detector.finds_trace(escaped)
+    or (escaped != written and detector.finds_trace(escaped))
     or lists_passphrase(written, detector)
   if is_unsafe { none } else { escaped }
 }
@@ -397,5 +399,5 @@ fn lists_passphrase(text: Str, detector: Detector) -> Bool {
   detector.finds_trace(pairs.map(((name, _)) => name).join(" "))
     or detector.finds_trace(pairs.map(((name, value)) => value else name).join(" "))
     or detector.finds_trace(values.join(" "))
-    or detector.finds_trace_wrapped(values)
+    or detector.finds_trace_wrapped(values.map(value => value[..]))
 }

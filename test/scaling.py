@@ -62,6 +62,22 @@ replay(steps, COUNT, [("scope", f"f{n}") for n in range(COUNT)])
 value = "a" * 20 * COUNT
 replay([unlock("psu", "a" * COUNT + "b"), ("psu", "READ", "x=1 y=1", f"x={value} y=2")], 2)
 
+# The same for a name, and for a passphrase of many words, which can be joined in countless ways.
+name = "a-a" * COUNT
+report = replay([unlock("psu", "a " * COUNT + "b"), ("psu", "READ", f"{name}=1 y=1", "y=2")], 2)
+assert "a-a" not in report
+
+# A long passphrase that's wrapped after every letter, in fields that come backwards.
+passphrase = "".join(f"k{n}" for n in range(COUNT // 10))
+fields = [f"f{n}={letter}" for n, letter in enumerate(passphrase)]
+recorded = " ".join(f"f{n}=none" for n in range(len(fields)))
+steps = [unlock("psu", passphrase), ("psu", "DISP?", recorded, " ".join(reversed(fields)))]
+assert replay(steps, len(fields)).count(", saw <hidden>\n") == len(fields)
+
+# A gap of millions of symbols, any of which could start the passphrase.
+steps = [unlock("psu", "! ! ?"), ("psu", "READ", "x=1 y=1", f"x={'!' * 20 * COUNT} y=2")]
+assert "<hidden>" not in replay(steps, 2)
+
 # Traces of a million points: one with noise, one with a spike at its end and one that's cut short.
 points = [f"{n % 2000 - 1000}.25" for n in range(10 * COUNT)]
 noisy = [point.replace(".25", ".75") for point in points]
