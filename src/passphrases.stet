@@ -53,17 +53,16 @@ const longest_phrase = 64
 // What stands between the names and the values of a reply.
 const separators = ascii_set(" \t=")
 
-// The ways that the passphrases may be spelled in a reply, all in lower case.
-type Spellings {
-  // These are searched for byte for byte, so a fragment may start or end in a gap or a character.
-  by_size: Map<Int, Set<List<u8>>> = Map(),
-  fragments: Set<List<u8>> = Set(),
+// The ways that the passphrases may be spelled in a reply, all in lower case. These are searched
+// for byte for byte, so a fragment may start or end in a gap or a character.
+type Spellings { by_size: Map<Int, Set<List<u8>>> = Map(), fragments: Set<List<u8>> = Set() }
 
-  // In these, each gap between two words may come back in its own way.
-  wholes: Phrases,
-  parts: Phrases,
-  short_pins: Phrases,  // kept apart from `parts`, since two readings in a row often make one
-  phrased: Set<Text> = Set(),  // the passphrases that are in those three
+// The passphrases as phrases, in which each gap between two words may come back in its own way.
+type Phrasings {
+  wholes: Phrases = Phrases.new(),
+  parts: Phrases = Phrases.new(),
+  short_pins: Phrases = Phrases.new(),  // not in `parts`, since two readings often make one
+  added: Set<Text> = Set(),             // A session may send one passphrase many times.
 }
 
 spec fn Spellings.has(self, wanted: [u8]) -> Bool {
@@ -72,7 +71,7 @@ spec fn Spellings.has(self, wanted: [u8]) -> Bool {
 
 // Recognizes passphrases in other text. The seal only protects the copy that we send, and an
 // instrument may send one back, as in an error message or a command history.
-pub type Detector { spellings: Hidden<Spellings> }
+pub type Detector { spellings: Hidden<Spellings>, phrasings: Hidden<Phrasings> }
 
 spec fn lowered_core(passphrase: Passphrase) -> [u8] { text_of(passphrase).trim().lower_ascii() }
 
@@ -90,8 +89,7 @@ pub spec fn Detector.knows(self, passphrase: Passphrase) -> Bool {
 fn Detector.revealed(self) -> read Spellings { reveal @spellings }
 
 pub fn Detector.new() -> Detector {
-  spellings = Spellings { wholes: Phrases.new(), parts: Phrases.new(), short_pins: Phrases.new() }
-  Detector { spellings: Hidden(spellings) }
+  Detector { spellings: Hidden(Spellings {}), phrasings: Hidden(Phrasings {}) }
 }
 
 pub fn Detector.add(edit self, passphrase: Passphrase) {
@@ -115,18 +113,20 @@ pub fn Detector.add(edit self, passphrase: Passphrase) {
     spellings.add(letters)
   }
 
-  // A passphrase is usually added many times, and making its phrases takes the longest.
-  if spellings.phrased.add(plain) {
-    var forms = Set.of(Set.of(written).map(spelling => phrase_of(spelling)))
-    if is_mostly_words { forms.add(words_of(fold_case(plain))) }
-    for phrase in forms { spellings.add_phrase(phrase) }
-  }
+  edit phrasings = reveal @phrasings
+  phrasings.add(plain, written, is_mostly_words)
 }
 
-fn Spellings.add_phrase(edit self, phrase: Str) {
-  @wholes.add(with_plain_i(phrase.first_bytes(longest_phrase)))
-  edit parts = if is_short_pin(phrase) { @short_pins } else { @parts }
-  for part in parts_of(phrase) { parts.add(with_plain_i(part)) }
+fn Phrasings.add(edit self, plain: Str, spellings: [Text], is_mostly_words: Bool) {
+  if not @added.add(plain) { return }
+
+  var forms = Set.of(Set.of(spellings).map(spelling => phrase_of(spelling)))
+  if is_mostly_words { forms.add(words_of(fold_case(plain))) }
+  for phrase in forms {
+    @wholes.add(with_plain_i(phrase.first_bytes(longest_phrase)))
+    edit parts = if is_short_pin(phrase) { @short_pins } else { @parts }
+    for part in parts_of(phrase) { parts.add(with_plain_i(part)) }
+  }
 }
 
 fn is_short_pin(phrase: Str) -> Bool {
@@ -290,7 +290,7 @@ pub fn Detector.finds_whole(self, text: Str) -> Bool {
   }
 
   readings(text).any(reading => @count_whole(reading) > 0)
-    or decodings(text).any(decoding => reveal @spellings.wholes.count_in(decoding.key(text)) > 0)
+    or decodings(text).any(decoding => reveal @phrasings.wholes.count_in(decoding.key(text)) > 0)
 }
 
 // Returns whether the text has a passphrase, or a part of one, as a truncated echo would.
@@ -305,7 +305,7 @@ pub fn Detector.finds_trace(self, text: Str) -> Bool {
 }
 
 fn Detector.count_parts(self, key: Str) -> Int {
-  reveal @spellings.parts.count_in(key) + reveal @spellings.short_pins.count_in(key)
+  reveal @phrasings.parts.count_in(key) + reveal @phrasings.short_pins.count_in(key)
 }
 
 // Returns whether the text has a trace of a passphrase that isn't inside any one of its pieces.
@@ -331,7 +331,7 @@ fn Detector.finds_part_across(self, pieces: [Str]) -> Bool {
     is_found_across(
       text,
       pieces,
-      searched => reveal @spellings.parts.count_in(decoding.key(searched)),
+      searched => reveal @phrasings.parts.count_in(decoding.key(searched)),
     )
   })
 }
