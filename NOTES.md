@@ -1,7 +1,12 @@
 # Notes
 
 ## Open questions
-None.
+- Should a passphrase that's mostly symbols have free gaps too? It does, since the ticket says
+  "whatever its words are". The cost is that one such as `s@$$1` has just the words `s` and `1`, and
+  so hides every value of a reply with `amps=1` in it.
+- Should a passphrase be looked for down the names of unexpected fields, as it is down the values?
+  It isn't, since the ticket names only values. So `open=1 mode=CV sesame=1` shows both names, on
+  two lines in a row, if only `mode` was recorded.
 
 ## Rules that must always hold
 1. My passphrases never appear in the report, on the terminal or in an error, even when an unlock

@@ -161,6 +161,9 @@ recognized:
   PIN `1234` leaves the readings `b=12 c=34` shown.
 - Pieces in any order but the reply's own or the report's, such as `arg1=sesame arg2=open` if that's
   the recorded order too. Nor are pieces put together from both sides of a step, or from two steps.
+- Pieces with some other value between them, both in the reply and in the report.
+- Punctuation that's added inside a word, such as `open_sesame` for `OpenSesame`.
+- A short passphrase that's mostly symbols, without the symbols at its ends.
 - A part of a passphrase in an instrument's name, a recorded field's name or a tolerance.
 
 ## What's proved, and what's tested
@@ -179,8 +182,8 @@ letters. Nothing but the report and the usage goes to standard output. An ordina
 read from either file, has the name `UNLOCK` only in the ways that "The recording" allows, which
 leave no room for a passphrase after it.
 - **Hiding a passphrase in any other form is only tested:** a part of one, an escaped one, one with
-  other punctuation, and one that runs across fields or a trace's points. So is hiding the reply to
-  an unlock, and that no command is shown.
+  other punctuation or other letters' cases, and one that runs across fields, a trace's points or
+  the report's lines. So is hiding the reply to an unlock, and that no command is shown.
 - The proof relies on `quote` in src/pages.stet being the only way for outside text to enter the
   report.
 - The compiler checks that only src/passphrases.stet can read a passphrase once it's parsed, and
@@ -229,6 +232,9 @@ Without `--drift`, none is written.
 
 **The verdict.** Proved: the replies that are judged are just those that came. Each step that
 differs is found once, in order, with the reply that was seen and each mismatched field once. Every
-mismatch, and any stop, is passed on to be reported, and the counts for the last line are right. A
-replay exits with 0 only if every step was answered and matched and the report was written. It exits
-with 1 or 3 only as the table above says, and with 2 only if nothing was sent.
+mismatch, and any stop, is passed on to be reported, and the last line is given the right counts of
+steps, mismatches and ignored differences. Its count of repeated replies is the one that the fakes
+gave after the replay, or 0 with `--bus`. A replay exits with 0 only if every step was answered and
+matched and the report was written. It exits with 1 or 3 only as the table above says, and with 2
+only if nothing was sent.
+- Only tested: that the fakes count every reply that they repeat, and no other.
