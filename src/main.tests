@@ -1350,7 +1350,8 @@ test "every reply that a fake repeats is counted, and no other" (
   )
 
   summary = ran.stdout.lines().last() else panic("a report has a last line")
-  answered = summary.words().get(1)?.to_int() else panic("it starts with the steps answered")
+  answered = summary.replace(",", "").words().get(1)?.to_int()
+    else panic("it starts with the steps answered")
   repeats = model_repeats(steps[..answered], log)
   expect summary.split_text(", ").list()[2..].join(", ")
     == if repeats == 0 { "" } else { "{repeats.with_noun("reply", "replies")} repeated" }

@@ -405,11 +405,11 @@ test "a passphrase that runs on through values is hidden wherever the breaks fal
   if parts_a_short_pin(passphrase, values) { return }
 
   reply = fields_of(values).join(" ")
-  blank = fields_of(values.map(_ => "-")).join(" ")
+  blank = fields_of(values.map(_ => "none")).join(" ")
   expect mismatches("LOG?", blank, reply, passphrase)
-    == List.filled_by(values.size, at => "line{at}: expected -, saw <hidden>")
+    == List.filled_by(values.size, at => "line{at}: expected none, saw <hidden>")
   expect mismatches("LOG?", reply, blank, passphrase)
-      .count(line => line.ends_with(": expected <hidden>, saw -"))
+      .count(line => line.ends_with(": expected <hidden>, saw none"))
     == values.size
 
   // A malformed reply's line shows both replies whole.
@@ -435,7 +435,7 @@ test "a passphrase that only reads down the report's lines is hidden" (
   var blank = "", ordered = "", shuffled = List<(u8, Text)>(), matching = ""
   for at, field in fields_of(values) {
     filler = fillers[at]
-    blank.add(" line{at}=-")
+    blank.add(" line{at}=none")
     ordered.add(" {field}")
     shuffled.push((places[at], field))
     if filler is :nothing { continue }
@@ -450,7 +450,7 @@ test "a passphrase that only reads down the report's lines is hidden" (
 
   seen = shuffled.sorted_by(((place, _)) => place).map(((_, field)) => field).join(" ")
   expect mismatches("LOG?", blank, seen, passphrase).filter(line => line.starts_with("line"))
-    == List.filled_by(values.size, at => "line{at}: expected -, saw <hidden>")
+    == List.filled_by(values.size, at => "line{at}: expected none, saw <hidden>")
 
   // The expected side is always in order, but its matching fields aren't listed.
   expect mismatches("LOG?", ordered, matching, passphrase)
