@@ -114,7 +114,8 @@ field that wasn't recorded, but only if the deciding line names the field. So un
 an unexpected `error=overheat` is still a mismatch. So are these, whatever is ignored:
 - A recorded field that's missing. It's reported with no `within`.
 - A malformed reply.
-- A different `status` in the reply to an unlock, which is compared as if it had no line.
+- A different `status` in the reply to an unlock, which is compared as with an empty tolerance
+  file.
 
 Nothing is ignored silently. Each field of each reply that `ignore` accepted is counted, if it would
 have been a mismatch with an empty tolerance file. Unless the count is 0, the report's last line
@@ -141,30 +142,52 @@ with one space after each, such as `3 psu volts=5.002`. Turn the controller's ec
 
 ## Passphrases
 The report never shows a command, and an error never quotes a file. In the reply to an unlock, every
-value but `ok` and `denied` is shown as `<hidden>`. So is any other value that has a passphrase in
-it, or eight bytes in a row of one, whatever its case and whatever stands between its words. Each
-gap may come back empty, or as anything but letters and digits. So `red fox 42` is also found in
-`RedFox_42`, `red%20fox%2042` and `arg1=red arg2=fox arg3=42`. The letters `i`, `ı`, `I` and `İ`
-count as one. Hidden values are still compared.
+value but `ok` and `denied` is shown as `<hidden>`. So is any other value that has a passphrase from
+the recording or the fakes' log in it, or eight bytes in a row of one, whatever its case and whatever
+stands between its words. Each gap may come back empty, or as anything but letters and digits. So
+`red fox 42` is also found in `RedFox_42`, `red%20fox%2042` and `arg1=red arg2=fox arg3=42`. The
+letters `i`, `ı`, `I` and `İ` count as one. Hidden values are still compared.
 
 A passphrase that runs on through several values is hidden wherever the breaks fall, with or without
 quotes, as in `line1="UNLOCK open se" line2=same`. All of that reply's values are then hidden. So
 are they if it runs through the values that the report lists for the step, read down the lines, on
 either the expected side or the seen side.
 
-After the unlock step, a value is shown unless a passphrase is recognized in it. These forms aren't
-recognized:
-- Another encoding, such as hex, base64 or Latin-1.
-- A PIN that comes back as a number that's written differently, such as `42` for `0042`.
-- A piece of a passphrase of under eight bytes.
-- A passphrase with no letters and under eight digits, if two values part two of its digits. So the
-  PIN `1234` leaves the readings `b=12 c=34` shown.
-- Pieces in any order but the reply's own or the report's, such as `arg1=sesame arg2=open` if that's
-  the recorded order too. Nor are pieces put together from both sides of a step, or from two steps.
-- Pieces with some other value between them, both in the reply and in the report.
-- Punctuation that's added inside a word, such as `open_sesame` for `OpenSesame`.
-- A short passphrase that's mostly symbols, without the symbols at its ends.
-- A part of a passphrase in an instrument's name, a recorded field's name or a tolerance.
+## Limits
+**A wrong reply can pass** in these ways:
+- A decimal comma reads as a trace, so under a numeric tolerance `5,05` matches `5,5`. Marking the
+  field `text` avoids that.
+- A misspelled name in the tolerance file is silently unused, and its field falls to any default.
+  Any line that decides no field is allowed, so that recordings can share a file.
+
+**A passphrase can be shown** after the unlock step, if it comes back in one of these forms:
+- It's in another encoding, such as hex, base64 or Latin-1, or it has lost its accents.
+- It's a PIN that's written as a different number, such as `42` for `0042`.
+- Under eight bytes of it are left. That includes a short secret in a longer unlock, such as
+  `hunter2` after `UNLOCK admin,hunter2`.
+- It has punctuation added inside a word, such as `open_sesame` for `OpenSesame`, or `12.34` for the
+  PIN `1234`.
+- It's short and mostly symbols, and has lost the symbols at its ends.
+- It has no letters and under eight digits, and two values part two of its digits. So the PIN `1234`
+  leaves the readings `b=12 c=34` shown.
+- Its pieces are in any order but the reply's own or the report's, such as `arg1=sesame arg2=open`
+  if that's the recorded order too. Nor are pieces put together from both sides of a step, or from
+  two steps.
+- Its pieces have some other value between them, both in the reply and in the report.
+- Its pieces are names with another field between them, since names aren't read down the report's
+  lines. So `open=1 mode=CV sesame=1` shows both names in a row, if only `mode` was recorded.
+- Only a part of it is in an instrument's name, a recorded field's name or a tolerance.
+
+**Too much can be hidden,** since a hidden reading costs less than a printed passphrase:
+- A short PIN can turn up by chance in a reading, as `0000` does in `5.0000`. In a long trace, that
+  hides the point that's reported.
+- A passphrase that's mostly symbols may come back with any gaps, like any other, so it can hide
+  much of a report. The words of `s@$$1` are just `s` and `1`, so it hides a reply with `amps=1`.
+
+**A long replay has its costs:**
+- Ctrl-C or SIGTERM leaves no report.
+- Each step takes about 2 KB of memory.
+- Thousands of passphrases of different lengths make a report on long traces slow.
 
 ## What's proved, and what's tested
 The proofs hold for any files and whatever the bus answers, with or without `--drift`. They don't
