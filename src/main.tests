@@ -1,15 +1,39 @@
 // These tests run the real main on a simulated machine.
 import net
 import tasks
-import server/scenarios { CommandResult, run_command, start_command, write_file }
+import server/scenarios { CommandResult, run_command, start_command }
 
-const session: [u8] = embed "../demo/session.log"
-const new_firmware: [u8] = embed "../demo/new-firmware.log"
-const demo_tolerances: [u8] = embed "../demo/tolerances.txt"
+// The machine's three files, which a command line names as `session`, `limits` and `log`.
+data Files { session: [u8], limits: [u8] = [], log: [u8] = [] }
 
-fn with_demo(scene: fn()) {
-  files: [(Str, [u8])] = [("session", session), ("new", new_firmware), ("limits", demo_tolerances)]
-  scenarios.run(main, autostart: false, files: files, scene)
+const demo_session: [u8] = embed "../demo/session.log"
+const demo_limits: [u8] = embed "../demo/tolerances.txt"
+const demo_log: [u8] = embed "../demo/new-firmware.log"
+
+fn demo() -> Files {
+  Files { session: demo_session, limits: demo_limits, log: demo_log }
+}
+
+fn no_controller() {}
+
+fn on_machine(files: Files, controller: concurrent fn() = no_controller, scene: fn()) {
+  named: [(Str, [u8])] = [("session", files.session), ("limits", files.limits), ("log", files.log)]
+  scenarios.run(main, autostart: false, files: named, beside: controller, scene)
+}
+
+// Runs one command on a new machine. `controller` plays the other end of `--bus`.
+fn run_with(
+  files: Files,
+  arguments: Str,
+  controller: concurrent fn() = no_controller,
+) -> CommandResult {
+  var ran = CommandResult {}
+  on_machine(files, controller, () => { ran = run_command(arguments) })
+  ran
+}
+
+fn replay_on_fakes(session: [u8], limits: [u8], log: [u8], options: Str = "") -> CommandResult {
+  run_with(Files { session, limits, log }, "session limits --fakes log {options}")
 }
 
 fn refusal(message: Str) -> CommandResult {
@@ -17,10 +41,8 @@ fn refusal(message: Str) -> CommandResult {
 }
 
 test "fakes that answer as recorded pass" with scenarios {
-  with_demo(() => {
-    expect run_command("session limits --fakes session")
-      == CommandResult { stdout: "PASSED: 5 of 5 steps answered, 0 mismatches\n" }
-  })
+  expect run_with(demo(), "session limits --fakes session")
+    == CommandResult { stdout: "PASSED: 5 of 5 steps answered, 0 mismatches\n" }
 }
 
 test "the demo's new firmware fails" with scenarios {
@@ -31,9 +53,7 @@ test "the demo's new firmware fails" with scenarios {
     FAILED: 5 of 5 steps answered, 3 mismatches
 
     """
-  with_demo(() => {
-    expect run_command("session limits --fakes new") == CommandResult { exit_code: 1, stdout }
-  })
+  expect run_with(demo(), "session limits --fakes log") == CommandResult { exit_code: 1, stdout }
 }
 
 test "a failed unlock stops the replay, and shows neither passphrase" with scenarios {
@@ -43,19 +63,14 @@ test "a failed unlock stops the replay, and shows neither passphrase" with scena
     STOPPED: 1 of 5 steps answered, 1 mismatch
 
     """
-  with_demo(() => {
-    write_file("new", "> psu UNLOCK changed\n< psu status=ok")
-    expect run_command("session limits --fakes new") == CommandResult { exit_code: 3, stdout }
-  })
+  expect replay_on_fakes(demo_session, demo_limits, "> psu UNLOCK changed\n< psu status=ok")
+    == CommandResult { exit_code: 3, stdout }
 }
 
 test "a passphrase that only the fakes have is hidden too" with scenarios {
-  with_demo(() => {
-    write_file("session", "> dmm READ\n< dmm note=none")
-    write_file("new", "> psu UNLOCK sesame\n< psu status=ok\n> dmm READ\n< dmm note=sesame")
-    expect run_command("session limits --fakes new").stdout
-      .starts_with("step 1 (line 1), dmm: note: expected none, saw <hidden>\n")
-  })
+  log = "> psu UNLOCK sesame\n< psu status=ok\n> dmm READ\n< dmm note=sesame"
+  expect replay_on_fakes("> dmm READ\n< dmm note=none", "", log).stdout
+    .starts_with("step 1 (line 1), dmm: note: expected none, saw <hidden>\n")
 }
 
 test "a passphrase that only the recording has is hidden, even if it was never sent"
@@ -66,38 +81,29 @@ test "a passphrase that only the recording has is hidden, even if it was never s
     STOPPED: 1 of 2 steps answered, 1 mismatch
 
     """
-  with_demo(() => {
-    write_file("session", "> dmm READ\n< dmm note=none\n> psu UNLOCK sesame\n< psu status=ok")
-    write_file("new", "> dmm READ\n< dmm note=sesame")
-    expect run_command("session limits --fakes new") == CommandResult { exit_code: 3, stdout }
-  })
+  recorded = "> dmm READ\n< dmm note=none\n> psu UNLOCK sesame\n< psu status=ok"
+  expect replay_on_fakes(recorded, "", "> dmm READ\n< dmm note=sesame")
+    == CommandResult { exit_code: 3, stdout }
 }
 
 test "wrong input is refused without being quoted" with scenarios {
-  with_demo(() => {
-    expect run_command("absent limits --fakes new")
-      == refusal("can't read the recording: no such file or folder")
-    expect run_command("session session --fakes new")
-      == refusal("line 2 of the tolerance file: expected an instrument, a field and a tolerance")
-    expect run_command("session limits --fakes limits")
-      == refusal("line 2 of the fakes' log: expected >, an instrument and a command")
-
-    write_file("session", "> psu READ\n< psu\n> psu UNLOCK sesame\n< psu status=ok")
-    expect run_command("session limits --fakes new") == refusal(
+  expect run_with(demo(), "absent limits --fakes log")
+    == refusal("can't read the recording: no such file or folder")
+  expect run_with(demo(), "session session --fakes log")
+    == refusal("line 2 of the tolerance file: expected an instrument, a field and a tolerance")
+  expect run_with(demo(), "session limits --fakes limits")
+    == refusal("line 2 of the fakes' log: expected >, an instrument and a command")
+  expect replay_on_fakes("> psu READ\n< psu\n> psu UNLOCK sesame\n< psu status=ok", "", "")
+    == refusal(
       "line 1 of the recording: this command comes before its instrument has answered an UNLOCK with status=ok"
     )
-    write_file("session", "# nothing yet")
-    expect run_command("session limits --fakes new") == refusal("the recording has no steps")
-  })
+  expect replay_on_fakes("# nothing yet", "", "") == refusal("the recording has no steps")
 }
 
 test "steps can't hide in a comment that ends with CR" with scenarios {
-  with_demo(() => {
-    write_file("session", "> dmm READ\n< dmm ohms=1\n# merged\r> dmm READ\r< dmm ohms=2\r")
-    write_file("new", "> dmm READ\n< dmm ohms=1")
-    expect run_command("session limits --fakes new")
-      == refusal("line 3 of the recording: a line has to end with LF or CR LF, and not CR")
-  })
+  step = "> dmm READ\n< dmm ohms=1"
+  expect replay_on_fakes("{step}\n# merged\r> dmm READ\r< dmm ohms=2\r", "", step)
+    == refusal("line 3 of the recording: a line has to end with LF or CR LF, and not CR")
 }
 
 const unlock_problem: Str =
@@ -105,36 +111,28 @@ const unlock_problem: Str =
 
 test "an unlock with a no-break space isn't sent as a command" with scenarios {
   unlock = "> psu UNLOCK\u{a0}sesame\n< psu"
-  with_demo(() => {
-    write_file("session", "{unlock} status=ok\n> psu SET 5\n< psu")
-    write_file("new", "{unlock} status=denied got=sesame\n> psu SET 5\n< psu")
-    expect run_command("session limits --fakes new")
-      == refusal("line 1 of the recording: {unlock_problem}")
-  })
+  expect replay_on_fakes(
+    "{unlock} status=ok\n> psu SET 5\n< psu",
+    "",
+    "{unlock} status=denied got=sesame\n> psu SET 5\n< psu",
+  ) == refusal("line 1 of the recording: {unlock_problem}")
 }
 
 test "an unlock inside a longer command isn't sent" with scenarios {
   command = each("*CLS;UNLOCK tiger-lily-42", "SYST:UNLOCK tiger-lily-42", "DOOR UNLOCK 2")
   chained = "> psu {command}\n< psu"
-  with_demo(() => {
-    write_file("session", "{chained} status=ok\n> psu OUTPUT ON\n< psu status=ok")
-    write_file(
-      "new",
-      "{chained} status=denied got=tiger-lily-42\n> psu OUTPUT ON\n< psu error=locked",
-    )
-    expect run_command("session limits {each("--fakes new", "--bus 127.0.0.1:5025")}")
-      == refusal("line 1 of the recording: {unlock_problem}")
-  })
+  session = "{chained} status=ok\n> psu OUTPUT ON\n< psu status=ok"
+  log = "{chained} status=denied got=tiger-lily-42\n> psu OUTPUT ON\n< psu error=locked"
+  instruments = each("--fakes log", "--bus 127.0.0.1:5025")
+  expect run_with(Files { session, log }, "session limits {instruments}")
+    == refusal("line 1 of the recording: {unlock_problem}")
 }
 
 test "an unlock inside a longer command is refused in the fakes' log too" with scenarios {
   history = "> psu HISTORY\n< psu last="
-  with_demo(() => {
-    write_file("session", "{history}none")
-    write_file("new", "> psu SYST:unlock=tiger-lily-42\n< psu status=ok\n{history}tiger-lily-42")
-    expect run_command("session limits --fakes new")
-      == refusal("line 1 of the fakes' log: {unlock_problem}")
-  })
+  log = "> psu SYST:unlock=tiger-lily-42\n< psu status=ok\n{history}tiger-lily-42"
+  expect replay_on_fakes("{history}none", "", log)
+    == refusal("line 1 of the fakes' log: {unlock_problem}")
 }
 
 test "commands with no room for a passphrase after UNLOCK are replayed" with scenarios {
@@ -152,11 +150,8 @@ test "commands with no room for a passphrase after UNLOCK are replayed" with sce
     > oven SHOW UNLOCKED doors
     < oven count=1
     """
-  with_demo(() => {
-    write_file("session", recorded)
-    expect run_command("session limits --fakes session")
-      == CommandResult { stdout: "PASSED: 6 of 6 steps answered, 0 mismatches\n" }
-  })
+  expect replay_on_fakes(recorded, "", recorded)
+    == CommandResult { stdout: "PASSED: 6 of 6 steps answered, 0 mismatches\n" }
 }
 
 test "a damaged recording never shows its passphrase" (position: u16, new_byte: u8?)
@@ -164,22 +159,9 @@ test "a damaged recording never shows its passphrase" (position: u16, new_byte: 
   var damaged = copy "> psu UNLOCK zqzxjx\n< psu status=ok\n> psu READ\n< psu volts=1\n".bytes
   index = Int(position) % damaged.size
   if new_byte is some(byte) { damaged[index] = byte } else { damaged.truncate(index) }
-  with_demo(() => {
-    write_file("session", damaged)
-    ran = run_command("session limits --fakes new")
-    expect 1 <= ran.exit_code <= 3
-    expect not ["zqz", "xjx"].any(half => (ran.stdout + ran.stderr).contains(half))
-  })
-}
-
-fn replay_on_fakes(recorded: Str, limits: Str, log: Str, options: Str = "") -> CommandResult {
-  files: [(Str, [u8])] = [("session", recorded), ("limits", limits), ("log", log)]
-  var ran = CommandResult {}
-  scenarios.run(main, autostart: false, files: files, () => {
-    ran = run_command("session limits --fakes log {options}")
-  })
-
-  ran
+  ran = replay_on_fakes(damaged, demo_limits, demo_log)
+  expect 1 <= ran.exit_code <= 3
+  expect not ["zqz", "xjx"].any(half => (ran.stdout + ran.stderr).contains(half))
 }
 
 test "the wrong firmware fails if its fields are marked as text" with scenarios {
@@ -471,13 +453,14 @@ test "--drift may come first, and takes any spelling of a number" with scenarios
     FAILED: 1 of 1 step answered, 6 mismatches
 
     """
-  with_demo(() => {
-    write_file("session", "> dmm READ\n< dmm a=-10 b=1.0 c=+2.5E-01 d=0 e=-113 f=10000000000.0000")
-    write_file("limits", "dmm a 0.5% + 0.001\ndmm b 0.05")
-    write_file("new", "> dmm READ\n< dmm a=-9.9489 b=1.1 c=-.25 d=1.2E3 e=-222 f=10000000000.0012")
-    expect run_command("--drift session limits --fakes new")
-      == CommandResult { exit_code: 1, stdout }
-  })
+  files = Files {
+    session: "> dmm READ\n< dmm a=-10 b=1.0 c=+2.5E-01 d=0 e=-113 f=10000000000.0000",
+    limits: "dmm a 0.5% + 0.001\ndmm b 0.05",
+    log: "> dmm READ\n< dmm a=-9.9489 b=1.1 c=-.25 d=1.2E3 e=-222 f=10000000000.0012",
+  }
+
+  expect run_with(files, "--drift session limits --fakes log")
+    == CommandResult { exit_code: 1, stdout }
 }
 
 test "a drift is rounded away from zero" with scenarios {
@@ -842,15 +825,13 @@ test "the count of repeated replies has thousands commas" with scenarios {
 }
 
 test "the usage gives --drift" with scenarios {
-  with_demo(() => {
-    expect run_command("--help").stdout.lines().any(line => {
-      line.contains("--drift") and line.ends_with("say how far off each mismatched number is")
-    })
+  expect run_with(demo(), "--help").stdout.lines().any(line => {
+    line.contains("--drift") and line.ends_with("say how far off each mismatched number is")
   })
 }
 
 test "a report that can't be written isn't a pass" with scenarios {
-  with_demo(() => {
+  on_machine(demo(), () => {
     process = start_command("session limits --fakes session")
     process.close_output()
     expect process.wait_for_exit(1m) == 4
@@ -858,10 +839,8 @@ test "a report that can't be written isn't a pass" with scenarios {
 }
 
 test "exactly one kind of instrument has to be chosen" with scenarios {
-  with_demo(() => {
-    ran = run_command(each("session limits", "session limits --fakes new --bus localhost:1"))
-    expect ran.exit_code == 2 and ran.stderr.contains("give either --fakes or --bus")
-  })
+  ran = run_with(demo(), each("session limits", "session limits --fakes log --bus localhost:1"))
+  expect ran.exit_code == 2 and ran.stderr.contains("give either --fakes or --bus")
 }
 
 // Plays a controller that expects exactly these requests. It takes a second to send each answer,
@@ -893,18 +872,11 @@ fn replay_over_tcp(
   recorded: Str = three_steps,
   options: Str = "",
 ) -> CommandResult {
-  files: [(Str, [u8])] = [("session", recorded), ("limits", "dmm volts 1%")]
-  var ran = CommandResult {}
-  scenarios.run(
-    main,
-    autostart: false,
-    files: files,
-    beside: () => play_controller(script, hangs_up),
-    () => {
-      ran = run_command("session limits --bus 127.0.0.1:5025 --timeout 5s {options}")
-    },
+  run_with(
+    Files { session: recorded, limits: "dmm volts 1%" },
+    "session limits --bus 127.0.0.1:5025 --timeout 5s {options}",
+    () => play_controller(script, hangs_up),
   )
-  ran
 }
 
 const unlock_request: Str = "1 psu UNLOCK open sesame\n"
@@ -1015,11 +987,9 @@ test "a controller's echo of a request doesn't release the next step" with scena
 }
 
 test "a bus that isn't there is an error" with scenarios {
-  with_demo(() => {
-    ran = run_command("session limits --bus 127.0.0.1:5025")
-    expect ran.exit_code == 2 and ran.stdout == ""
-    expect ran.stderr.starts_with("busreplay: can't reach the bus: ")
-  })
+  ran = run_with(demo(), "session limits --bus 127.0.0.1:5025")
+  expect ran.exit_code == 2 and ran.stdout == ""
+  expect ran.stderr.starts_with("busreplay: can't reach the bus: ")
 }
 
 test "a malformed reply is one mismatch, and the replay goes on" with scenarios {
