@@ -36,6 +36,22 @@ fn replay_on_fakes(session: [u8], limits: [u8], log: [u8], options: Str = "") ->
   run_with(Files { session, limits, log }, "session limits --fakes log {options}")
 }
 
+// Replays a session against fakes that answer as it does, except that a line which starts with `!`
+// is their reply in place of the recorded one above it. The recording doesn't have those lines.
+fn replay_with_changes(session: Str, limits: Str = "", options: Str = "") -> CommandResult {
+  var recorded = List<Str>(), log = List<Text>()
+  for line in session.lines() {
+    if line.strip_prefix("!") is some(reply) {
+      log[log.size - 1] = "<{reply}"
+    } else {
+      recorded.push(line)
+      log.push(line)
+    }
+  }
+
+  replay_on_fakes(recorded.join("\n"), limits, log.join("\n"), options)
+}
+
 fn refusal(message: Str) -> CommandResult {
   CommandResult { exit_code: 2, stderr: "busreplay: {message}\n" }
 }
@@ -180,21 +196,16 @@ test "the wrong firmware fails if its fields are marked as text" with scenarios 
 }
 
 test "a marked field may gain or lose its quotes, but can't be missing or extra" with scenarios {
-  recorded = """
+  session = """
     > psu IDENTIFY
     < psu firmware=1.10 serial="007"
+    ! psu firmware="1.10" serial=007
     > dmm IDENTIFY
     < dmm firmware=1.10
+    ! dmm firmware=1.1
     > psu VERSION
     < psu firmware=1.10
-    """
-  log = """
-    > psu IDENTIFY
-    < psu firmware="1.10" serial=007
-    > dmm IDENTIFY
-    < dmm firmware=1.1
-    > psu VERSION
-    < psu serial=007
+    ! psu serial=007
     """
   stdout = """
     step 3 (line 5), psu: firmware: expected 1.10, saw <no such field>
@@ -202,7 +213,7 @@ test "a marked field may gain or lose its quotes, but can't be missing or extra"
     FAILED: 3 of 3 steps answered, 2 mismatches
 
     """
-  expect replay_on_fakes(recorded, "psu firmware text\npsu serial text", log)
+  expect replay_with_changes(session, "psu firmware text\npsu serial text")
     == CommandResult { exit_code: 1, stdout }
 }
 
@@ -365,23 +376,18 @@ test "a healthy bench passes, and its ignored differences are counted" with scen
     psu firmware ignore
     psu fan ignore\t#new
     """
-  recorded = """
+  session = """
     > psu IDENTIFY
     < psu firmware=1.10 time=10:00:01
+    ! psu firmware=1.11 time=14:22:09 fan=on
     > dmm READ
     < dmm volts=0.00028 ohms=1000 time=5
+    ! dmm volts=0.00036 ohms=1001 time=5.0
     > scope CURVE
     < scope wave=0,0.52,-1.0 time=7
+    ! scope wave=0.01,5.1e-1,-0.995 time=9
     """
-  log = """
-    > psu IDENTIFY
-    < psu firmware=1.11 time=14:22:09 fan=on
-    > dmm READ
-    < dmm volts=0.00036 ohms=1001 time=5.0
-    > scope CURVE
-    < scope wave=0.01,5.1e-1,-0.995 time=9
-    """
-  expect replay_on_fakes(recorded, limits, log) == CommandResult {
+  expect replay_with_changes(session, limits) == CommandResult {
     stdout: "PASSED: 3 of 3 steps answered, 0 mismatches, 4 differences ignored\n",
   }
 }
@@ -501,6 +507,17 @@ test "a very small or large drift has an exponent" with scenarios {
 }
 
 test "a trace's drift is for the point that its line names" with scenarios {
+  session = """
+    > scope WAVE 1
+    < scope wave=0,0.52,-1.0,2
+    ! scope wave=0.01,0.55,-1.0,9
+    > scope WAVE 2
+    < scope wave=1,2,3
+    ! scope wave=1,2
+    > scope SIZE
+    < scope size=1,2
+    ! scope size=1,3
+    """
   stdout = """
     step 1 (line 1), scope: wave: 2 of 4 points out of tolerance, first at point 2: expected 0.52 within 0.01, saw 0.55, off by +0.03
     step 2 (line 3), scope: wave: expected 3 points, saw 2
@@ -508,12 +525,8 @@ test "a trace's drift is for the point that its line names" with scenarios {
     FAILED: 3 of 3 steps answered, 3 mismatches
 
     """
-  expect replay_on_fakes(
-    "> scope WAVE 1\n< scope wave=0,0.52,-1.0,2\n> scope WAVE 2\n< scope wave=1,2,3\n> scope SIZE\n< scope size=1,2",
-    "scope wave 0.01",
-    "> scope WAVE 1\n< scope wave=0.01,0.55,-1.0,9\n> scope WAVE 2\n< scope wave=1,2\n> scope SIZE\n< scope size=1,3",
-    "--drift",
-  ) == CommandResult { exit_code: 1, stdout }
+  expect replay_with_changes(session, "scope wave 0.01", "--drift")
+    == CommandResult { exit_code: 1, stdout }
 }
 
 test "text, and a missing or unexpected field, have no drift" with scenarios {
@@ -569,29 +582,20 @@ test "a drift never gives away a PIN" with scenarios {
 }
 
 test "a passphrase is hidden with some of its words joined and others parted" with scenarios {
-  recorded = """
+  session = """
     > psu UNLOCK red fox 42
     < psu status=ok
     > dmm UNLOCK Bob's lab
     < dmm status=ok
     > psu LOG?
     < psu last=none mode=CV
+    ! psu last=RedFox_42 mode=CC
     > dmm LOG?
     < dmm last=none
+    ! dmm last=bobs-lab
     > psu COLOR?
     < psu led=green
-    """
-  log = """
-    > psu UNLOCK red fox 42
-    < psu status=ok
-    > dmm UNLOCK Bob's lab
-    < dmm status=ok
-    > psu LOG?
-    < psu last=RedFox_42 mode=CC
-    > dmm LOG?
-    < dmm last=bobs-lab
-    > psu COLOR?
-    < psu led=red
+    ! psu led=red
     """
   stdout = """
     step 3 (line 5), psu: last: expected none, saw <hidden>
@@ -601,29 +605,21 @@ test "a passphrase is hidden with some of its words joined and others parted" wi
     FAILED: 5 of 5 steps answered, 4 mismatches
 
     """
-  expect replay_on_fakes(recorded, "", log) == CommandResult { exit_code: 1, stdout }
+  expect replay_with_changes(session) == CommandResult { exit_code: 1, stdout }
 }
 
 test "a Turkish passphrase is hidden in capitals" with scenarios {
-  recorded = """
+  session = """
     > psu UNLOCK kırmızı
     < psu status=ok
     > dmm UNLOCK şifre
     < dmm status=ok
     > psu LOG?
     < psu last=none
+    ! psu last="UNLOCK KIRMIZI"
     > dmm LOG?
     < dmm last=none led=sarı
-    """
-  log = """
-    > psu UNLOCK kırmızı
-    < psu status=ok
-    > dmm UNLOCK şifre
-    < dmm status=ok
-    > psu LOG?
-    < psu last="UNLOCK KIRMIZI"
-    > dmm LOG?
-    < dmm last=ŞİFRE led=sari
+    ! dmm last=ŞİFRE led=sari
     """
   stdout = """
     step 3 (line 5), psu: last: expected none, saw <hidden>
@@ -632,33 +628,24 @@ test "a Turkish passphrase is hidden in capitals" with scenarios {
     FAILED: 4 of 4 steps answered, 3 mismatches
 
     """
-  expect replay_on_fakes(recorded, "", log) == CommandResult { exit_code: 1, stdout }
+  expect replay_with_changes(session) == CommandResult { exit_code: 1, stdout }
 }
 
 test "a passphrase is hidden when a display wraps it inside a word" with scenarios {
-  recorded = """
+  session = """
     > psu UNLOCK open sesame
     < psu status=ok
     > dmm UNLOCK hunter2
     < dmm status=ok
     > psu DISP?
     < psu line1=a line2=b
+    ! psu line1="UNLOCK open se" line2="same"
     > dmm DISP?
     < dmm line1=a line2=b line3=c
+    ! dmm line1=hu line2="nte" line3=r2
     > psu MODE?
     < psu mode=CV
-    """
-  log = """
-    > psu UNLOCK open sesame
-    < psu status=ok
-    > dmm UNLOCK hunter2
-    < dmm status=ok
-    > psu DISP?
-    < psu line1="UNLOCK open se" line2="same"
-    > dmm DISP?
-    < dmm line1=hu line2="nte" line3=r2
-    > psu MODE?
-    < psu mode=CC
+    ! psu mode=CC
     """
   stdout = """
     step 3 (line 5), psu: line1: expected a, saw <hidden>
@@ -670,30 +657,22 @@ test "a passphrase is hidden when a display wraps it inside a word" with scenari
     FAILED: 5 of 5 steps answered, 6 mismatches
 
     """
-  expect replay_on_fakes(recorded, "", log) == CommandResult { exit_code: 1, stdout }
+  expect replay_with_changes(session) == CommandResult { exit_code: 1, stdout }
 }
 
 test "a wrapped PIN of eight digits is hidden, and readings that make a short one aren't"
     with scenarios {
-  recorded = """
+  session = """
     > psu UNLOCK 1234
     < psu status=ok
     > dmm UNLOCK 90817263
     < dmm status=ok
     > psu READ
     < psu b=1 c=2
+    ! psu b=12 c=34
     > dmm READ
     < dmm b=1 c=2
-    """
-  log = """
-    > psu UNLOCK 1234
-    < psu status=ok
-    > dmm UNLOCK 90817263
-    < dmm status=ok
-    > psu READ
-    < psu b=12 c=34
-    > dmm READ
-    < dmm b=90817 c=263
+    ! dmm b=90817 c=263
     """
   stdout = """
     step 3 (line 5), psu: b: expected 1, saw 12, off by +11
@@ -703,29 +682,22 @@ test "a wrapped PIN of eight digits is hidden, and readings that make a short on
     FAILED: 4 of 4 steps answered, 4 mismatches
 
     """
-  expect replay_on_fakes(recorded, "", log, "--drift") == CommandResult { exit_code: 1, stdout }
+  expect replay_with_changes(session, options: "--drift") == CommandResult { exit_code: 1, stdout }
 }
 
 test "the report doesn't put a passphrase's words back in order" with scenarios {
-  recorded = """
+  session = """
     > psu UNLOCK open sesame
     < psu status=ok
     > psu LOG?
     < psu arg1=none arg2=none
+    ! psu arg2=sesame arg1=open
     > psu ARGS?
     < psu arg1=none len1=4 arg2=none
+    ! psu arg1=open len1=4 arg2=sesame
     > psu DOOR?
     < psu door=shut
-    """
-  log = """
-    > psu UNLOCK open sesame
-    < psu status=ok
-    > psu LOG?
-    < psu arg2=sesame arg1=open
-    > psu ARGS?
-    < psu arg1=open len1=4 arg2=sesame
-    > psu DOOR?
-    < psu door=open
+    ! psu door=open
     """
   stdout = """
     step 2 (line 3), psu: arg1: expected none, saw <hidden>
@@ -736,39 +708,23 @@ test "the report doesn't put a passphrase's words back in order" with scenarios 
     FAILED: 4 of 4 steps answered, 5 mismatches
 
     """
-  expect replay_on_fakes(recorded, "", log) == CommandResult { exit_code: 1, stdout }
+  expect replay_with_changes(session) == CommandResult { exit_code: 1, stdout }
 }
 
 test "a log that ends early passes, and its repeated replies are counted" with scenarios {
-  recorded = """
-    > psu MEASURE
-    < psu volts=5
-    > psu MEASURE
-    < psu volts=5
-    > psu MEASURE
-    < psu volts=5
-    > psu MEASURE
-    < psu volts=5
-    """
-  log = """
-    > psu MEASURE
-    < psu volts=5
-    > psu MEASURE
-    < psu volts=5
-    """
-  stdout = """
-    PASSED: 4 of 4 steps answered, 0 mismatches, 2 replies repeated
-
-    """
-  expect replay_on_fakes(recorded, "", log) == CommandResult { stdout }
+  step = "> psu MEASURE\n< psu volts=5\n"
+  expect replay_on_fakes(step.repeat(4), "", step.repeat(2))
+    == CommandResult { stdout: "PASSED: 4 of 4 steps answered, 0 mismatches, 2 replies repeated\n" }
 }
 
 test "repeated unlocks and mismatches are counted, after the ignored differences" with scenarios {
-  recorded = """
+  log = """
     > psu UNLOCK open sesame
     < psu status=ok
     > psu MEASURE
     < psu volts=5 time=1
+    """
+  unlogged = """
     > psu UNLOCK open sesame
     < psu status=ok
     > psu MEASURE
@@ -778,12 +734,6 @@ test "repeated unlocks and mismatches are counted, after the ignored differences
     > psu SELFTEST
     < psu error=none
     """
-  log = """
-    > psu UNLOCK open sesame
-    < psu status=ok
-    > psu MEASURE
-    < psu volts=5 time=1
-    """
   stdout = """
     step 4 (line 7), psu: volts: expected 6, saw 5
     step 5 (line 9), psu: error: expected none, saw unknown_command
@@ -791,30 +741,19 @@ test "repeated unlocks and mismatches are counted, after the ignored differences
     FAILED: 6 of 6 steps answered, 3 mismatches, 1 difference ignored, 2 replies repeated
 
     """
-  expect replay_on_fakes(recorded, "* time ignore", log) == CommandResult { exit_code: 1, stdout }
+  expect replay_on_fakes("{log}\n{unlogged}", "* time ignore", log)
+    == CommandResult { exit_code: 1, stdout }
 }
 
 test "a replay that stops still counts its repeated replies" with scenarios {
-  recorded = """
-    > psu MEASURE
-    < psu volts=5
-    > psu MEASURE
-    < psu volts=5
-    > dmm READ
-    < dmm ohms=1
-    > psu MEASURE
-    < psu volts=5
-    """
-  log = """
-    > psu MEASURE
-    < psu volts=5
-    """
+  step = "> psu MEASURE\n< psu volts=5\n"
+  recorded = "{step}{step}> dmm READ\n< dmm ohms=1\n{step}"
   stdout = """
     step 3 (line 5), dmm: there is no fake instrument with that name
     STOPPED: 2 of 4 steps answered, 0 mismatches, 1 reply repeated
 
     """
-  expect replay_on_fakes(recorded, "", log) == CommandResult { exit_code: 3, stdout }
+  expect replay_on_fakes(recorded, "", step) == CommandResult { exit_code: 3, stdout }
 }
 
 test "the count of repeated replies has thousands commas" with scenarios {
