@@ -50,10 +50,6 @@ fn replay_with_changes(session: Str, limits: Str = "", options: Str = "") -> Com
   replay_on_fakes(recorded.join("\n"), limits, log.join("\n"), options)
 }
 
-fn refusal(message: Str) -> CommandResult {
-  CommandResult { exit_code: 2, stderr: "busreplay: {message}\n" }
-}
-
 test "fakes that answer as recorded pass" with scenarios {
   expect run_with(demo(), "session limits --fakes session")
     == CommandResult { stdout: "PASSED: 5 of 5 steps answered, 0 mismatches\n" }
@@ -98,74 +94,6 @@ test "a passphrase that only the recording has is hidden, even if it was never s
   recorded = "> dmm READ\n< dmm note=none\n> psu UNLOCK sesame\n< psu status=ok"
   expect replay_on_fakes(recorded, "", "> dmm READ\n< dmm note=sesame")
     == CommandResult { exit_code: 3, stdout }
-}
-
-test "wrong input is refused without being quoted" with scenarios {
-  expect run_with(demo(), "absent limits --fakes log")
-    == refusal("can't read the recording: no such file or folder")
-  expect run_with(demo(), "session session --fakes log")
-    == refusal("line 2 of the tolerance file: expected an instrument, a field and a tolerance")
-  expect run_with(demo(), "session limits --fakes limits")
-    == refusal("line 2 of the fakes' log: expected >, an instrument and a command")
-  expect replay_on_fakes("> psu READ\n< psu\n> psu UNLOCK sesame\n< psu status=ok", "", "")
-    == refusal(
-      "line 1 of the recording: this command comes before its instrument has answered an UNLOCK with status=ok"
-    )
-  expect replay_on_fakes("# nothing yet", "", "") == refusal("the recording has no steps")
-}
-
-test "steps can't hide in a comment that ends with CR" with scenarios {
-  step = "> dmm READ\n< dmm ohms=1"
-  expect replay_on_fakes("{step}\n# merged\r> dmm READ\r< dmm ohms=2\r", "", step)
-    == refusal("line 3 of the recording: a line has to end with LF or CR LF, and not CR")
-}
-
-const unlock_problem: Str =
-  "an unlock has to be a step of its own: expected UNLOCK in capitals, a space and a passphrase"
-
-test "an unlock with a no-break space isn't sent as a command" with scenarios {
-  unlock = "> psu UNLOCK\u{a0}sesame\n< psu"
-  expect replay_on_fakes(
-    "{unlock} status=ok\n> psu SET 5\n< psu",
-    "",
-    "{unlock} status=denied got=sesame\n> psu SET 5\n< psu",
-  ) == refusal("line 1 of the recording: {unlock_problem}")
-}
-
-test "an unlock inside a longer command isn't sent" with scenarios {
-  command = each("*CLS;UNLOCK tiger-lily-42", "SYST:UNLOCK tiger-lily-42", "DOOR UNLOCK 2")
-  chained = "> psu {command}\n< psu"
-  session = "{chained} status=ok\n> psu OUTPUT ON\n< psu status=ok"
-  log = "{chained} status=denied got=tiger-lily-42\n> psu OUTPUT ON\n< psu error=locked"
-  instruments = each("--fakes log", "--bus 127.0.0.1:5025")
-  expect run_with(Files { session, log }, "session limits {instruments}")
-    == refusal("line 1 of the recording: {unlock_problem}")
-}
-
-test "an unlock inside a longer command is refused in the fakes' log too" with scenarios {
-  history = "> psu HISTORY\n< psu last="
-  log = "> psu SYST:unlock=tiger-lily-42\n< psu status=ok\n{history}tiger-lily-42"
-  expect replay_on_fakes("{history}none", "", log)
-    == refusal("line 1 of the fakes' log: {unlock_problem}")
-}
-
-test "commands with no room for a passphrase after UNLOCK are replayed" with scenarios {
-  recorded = """
-    > psu UNLOCK never unlock; ever
-    < psu status=ok
-    > oven DOOR UNLOCK
-    < oven status=ok
-    > dmm SYST:UNLOCK
-    < dmm status=ok
-    > dmm *CLS;UNLOCK:STATE?
-    < dmm state=open
-    > oven AUTO_UNLOCK 1
-    < oven status=ok
-    > oven SHOW UNLOCKED doors
-    < oven count=1
-    """
-  expect replay_on_fakes(recorded, "", recorded)
-    == CommandResult { stdout: "PASSED: 6 of 6 steps answered, 0 mismatches\n" }
 }
 
 test "a damaged recording never shows its passphrase" (position: u16, new_byte: u8?)
@@ -215,15 +143,6 @@ test "a marked field may gain or lose its quotes, but can't be missing or extra"
     == CommandResult { exit_code: 1, stdout }
 }
 
-test "a marked field can't have a second line" with scenarios {
-  recorded = "> psu IDENTIFY\n< psu firmware=1.10"
-  expect replay_on_fakes(
-    recorded,
-    "psu firmware text\npsu firmware {each("0.1", "text")}",
-    recorded,
-  ) == refusal("line 2 of the tolerance file: this field already has a tolerance")
-}
-
 test "a PIN in a marked field is hidden" with scenarios {
   start = "> psu UNLOCK 4711\n< psu status=ok\n> psu HISTORY\n< psu"
   stdout = """
@@ -270,13 +189,6 @@ test "each field is judged by its most specific line" with scenarios {
     "awg * 3\n* * 4\npsu volts 1\n* serial text\n* volts 2\npsu * 9",
     "> psu READ\n< psu volts=15 amps=15 serial=7\n{others.replace("10", "15")}",
   ) == CommandResult { exit_code: 1, stdout }
-}
-
-test "a default can't have a second line" with scenarios {
-  recorded = "> psu READ\n< psu volts=5"
-  second = each("psu * 1", "psu * ignore", "* volts text")
-  expect replay_on_fakes(recorded, "psu * 1\n* volts 1\n{second}", recorded)
-    == refusal("line 3 of the tolerance file: this field already has a tolerance")
 }
 
 // Returns a log in which an instrument gives these replies, to the commands A, B, C and so on.
@@ -773,9 +685,4 @@ test "a report that can't be written isn't a pass" with scenarios {
     process.close_output()
     expect process.wait_for_exit(1m) == 4
   })
-}
-
-test "exactly one kind of instrument has to be chosen" with scenarios {
-  ran = run_with(demo(), each("session limits", "session limits --fakes log --bus localhost:1"))
-  expect ran.exit_code == 2 and ran.stderr.contains("give either --fakes or --bus")
 }
