@@ -4,9 +4,9 @@ import server/scenarios { CommandResult, run_command, start_command }
 // The machine's three files, which a command line names as `session`, `limits` and `log`.
 pub data Files { session: [u8], limits: [u8] = [], log: [u8] = [] }
 
-const demo_session: [u8] = embed "../demo/session.log"
-const demo_limits: [u8] = embed "../demo/tolerances.txt"
-const demo_log: [u8] = embed "../demo/new-firmware.log"
+pub const demo_session: [u8] = embed "../demo/session.log"
+pub const demo_limits: [u8] = embed "../demo/tolerances.txt"
+pub const demo_log: [u8] = embed "../demo/new-firmware.log"
 
 pub fn demo() -> Files {
   Files { session: demo_session, limits: demo_limits, log: demo_log }
@@ -36,7 +36,7 @@ pub fn replay_on_fakes(session: [u8], limits: [u8], log: [u8], options: Str = ""
 
 // Replays a session against fakes that answer as it does, except that a line which starts with `!`
 // is their reply in place of the recorded one above it. The recording doesn't have those lines.
-fn replay_with_changes(session: Str, limits: Str = "", options: Str = "") -> CommandResult {
+pub fn replay_with_changes(session: Str, limits: Str = "", options: Str = "") -> CommandResult {
   var recorded = List<Str>(), log = List<Text>()
   for line in session.lines() {
     if line.strip_prefix("!") is some(reply) {
@@ -64,46 +64,6 @@ test "the demo's new firmware fails" with scenarios {
 
     """
   expect run_with(demo(), "session limits --fakes log") == CommandResult { exit_code: 1, stdout }
-}
-
-test "a failed unlock stops the replay, and shows neither passphrase" with scenarios {
-  stdout = """
-    step 1 (line 2), psu: status: expected ok, saw denied
-    step 2 (line 4), psu: not sent, because the instrument hasn't accepted its unlock
-    STOPPED: 1 of 5 steps answered, 1 mismatch
-
-    """
-  expect replay_on_fakes(demo_session, demo_limits, "> psu UNLOCK changed\n< psu status=ok")
-    == CommandResult { exit_code: 3, stdout }
-}
-
-test "a passphrase that only the fakes have is hidden too" with scenarios {
-  log = "> psu UNLOCK sesame\n< psu status=ok\n> dmm READ\n< dmm note=sesame"
-  expect replay_on_fakes("> dmm READ\n< dmm note=none", "", log).stdout
-    .starts_with("step 1 (line 1), dmm: note: expected none, saw <hidden>\n")
-}
-
-test "a passphrase that only the recording has is hidden, even if it was never sent"
-    with scenarios {
-  stdout = """
-    step 1 (line 1), dmm: note: expected none, saw <hidden>
-    step 2 (line 3), psu: there is no fake instrument with that name
-    STOPPED: 1 of 2 steps answered, 1 mismatch
-
-    """
-  recorded = "> dmm READ\n< dmm note=none\n> psu UNLOCK sesame\n< psu status=ok"
-  expect replay_on_fakes(recorded, "", "> dmm READ\n< dmm note=sesame")
-    == CommandResult { exit_code: 3, stdout }
-}
-
-test "a damaged recording never shows its passphrase" (position: u16, new_byte: u8?)
-    with scenarios {
-  var damaged = copy "> psu UNLOCK zqzxjx\n< psu status=ok\n> psu READ\n< psu volts=1\n".bytes
-  index = Int(position) % damaged.size
-  if new_byte is some(byte) { damaged[index] = byte } else { damaged.truncate(index) }
-  ran = replay_on_fakes(damaged, demo_limits, demo_log)
-  expect 1 <= ran.exit_code <= 3
-  expect not ["zqz", "xjx"].any(half => (ran.stdout + ran.stderr).contains(half))
 }
 
 test "the wrong firmware fails if its fields are marked as text" with scenarios {
@@ -141,21 +101,6 @@ test "a marked field may gain or lose its quotes, but can't be missing or extra"
     """
   expect replay_with_changes(session, "psu firmware text\npsu serial text")
     == CommandResult { exit_code: 1, stdout }
-}
-
-test "a PIN in a marked field is hidden" with scenarios {
-  start = "> psu UNLOCK 4711\n< psu status=ok\n> psu HISTORY\n< psu"
-  stdout = """
-    step 2 (line 3), psu: last: expected <hidden>, saw <hidden>
-    step 2 (line 3), psu: count: expected 01, saw 1
-    FAILED: 2 of 2 steps answered, 2 mismatches
-
-    """
-  expect replay_on_fakes(
-    "{start} last=4711 count=01",
-    "psu last text\npsu count text",
-    "{start} last=04711 count=1",
-  ) == CommandResult { exit_code: 1, stdout }
 }
 
 test "only the tolerance file has comments at the end of a line" with scenarios {
@@ -258,21 +203,6 @@ test "traces are compared point by point, and anything else as before" with scen
     log_of("scope", recorded),
     "scope wave 2%\nscope ids text",
     log_of("scope", seen),
-  ) == CommandResult { exit_code: 1, stdout }
-}
-
-test "a point is hidden if its whole trace would be" with scenarios {
-  start = "> safe UNLOCK 31,75,96\n< safe status=ok"
-  stdout = """
-    step 1 (line 1), safe: tries: 1 of 2 points out of tolerance, first at point 2: expected <hidden> within 0, saw <hidden>
-    step 2 (line 3), safe: keys: 3 of 3 points out of tolerance, first at point 1: expected 0 within 0, saw <hidden>
-    FAILED: 2 of 2 steps answered, 2 mismatches
-
-    """
-  expect replay_on_fakes(
-    "{start} tries=0,0\n> safe HISTORY\n< safe keys=0,0,0",
-    "* * 0",
-    "{start} tries=0,5\n> safe HISTORY\n< safe keys=31,75,96",
   ) == CommandResult { exit_code: 1, stdout }
 }
 
@@ -470,155 +400,6 @@ test "a replay that stops still shows its drifts" with scenarios {
     "> dmm READ\n< dmm volts=5.25",
     "--drift",
   ) == CommandResult { exit_code: 3, stdout }
-}
-
-test "a drift never gives away a PIN" with scenarios {
-  start = "> psu UNLOCK 4711\n< psu status=ok tries="
-  stdout = """
-    step 1 (line 1), psu: tries: expected <hidden>, saw <hidden>
-    step 2 (line 3), psu: last: expected 1, saw <hidden>
-    step 2 (line 3), psu: key: expected <hidden>, saw 1
-    step 2 (line 3), psu: echo: expected 0, saw +4.711E+03
-    step 2 (line 3), psu: count: expected 1, saw 3, off by +2
-    FAILED: 2 of 2 steps answered, 5 mismatches
-
-    """
-  expect replay_on_fakes(
-    "{start}0\n> psu HISTORY\n< psu last=1 key=4711 echo=0 count=1",
-    "",
-    "{start}3\n> psu HISTORY\n< psu last=4711 key=1 echo=+4.711E+03 count=3",
-    "--drift",
-  ) == CommandResult { exit_code: 1, stdout }
-}
-
-test "a passphrase is hidden with some of its words joined and others parted" with scenarios {
-  session = """
-    > psu UNLOCK red fox 42
-    < psu status=ok
-    > dmm UNLOCK Bob's lab
-    < dmm status=ok
-    > psu LOG?
-    < psu last=none mode=CV
-    ! psu last=RedFox_42 mode=CC
-    > dmm LOG?
-    < dmm last=none
-    ! dmm last=bobs-lab
-    > psu COLOR?
-    < psu led=green
-    ! psu led=red
-    """
-  stdout = """
-    step 3 (line 5), psu: last: expected none, saw <hidden>
-    step 3 (line 5), psu: mode: expected CV, saw CC
-    step 4 (line 7), dmm: last: expected none, saw <hidden>
-    step 5 (line 9), psu: led: expected green, saw red
-    FAILED: 5 of 5 steps answered, 4 mismatches
-
-    """
-  expect replay_with_changes(session) == CommandResult { exit_code: 1, stdout }
-}
-
-test "a Turkish passphrase is hidden in capitals" with scenarios {
-  session = """
-    > psu UNLOCK kırmızı
-    < psu status=ok
-    > dmm UNLOCK şifre
-    < dmm status=ok
-    > psu LOG?
-    < psu last=none
-    ! psu last="UNLOCK KIRMIZI"
-    > dmm LOG?
-    < dmm last=none led=sarı
-    ! dmm last=ŞİFRE led=sari
-    """
-  stdout = """
-    step 3 (line 5), psu: last: expected none, saw <hidden>
-    step 4 (line 7), dmm: last: expected none, saw <hidden>
-    step 4 (line 7), dmm: led: expected sarı, saw sari
-    FAILED: 4 of 4 steps answered, 3 mismatches
-
-    """
-  expect replay_with_changes(session) == CommandResult { exit_code: 1, stdout }
-}
-
-test "a passphrase is hidden when a display wraps it inside a word" with scenarios {
-  session = """
-    > psu UNLOCK open sesame
-    < psu status=ok
-    > dmm UNLOCK hunter2
-    < dmm status=ok
-    > psu DISP?
-    < psu line1=a line2=b
-    ! psu line1="UNLOCK open se" line2="same"
-    > dmm DISP?
-    < dmm line1=a line2=b line3=c
-    ! dmm line1=hu line2="nte" line3=r2
-    > psu MODE?
-    < psu mode=CV
-    ! psu mode=CC
-    """
-  stdout = """
-    step 3 (line 5), psu: line1: expected a, saw <hidden>
-    step 3 (line 5), psu: line2: expected b, saw <hidden>
-    step 4 (line 7), dmm: line1: expected a, saw <hidden>
-    step 4 (line 7), dmm: line2: expected b, saw <hidden>
-    step 4 (line 7), dmm: line3: expected c, saw <hidden>
-    step 5 (line 9), psu: mode: expected CV, saw CC
-    FAILED: 5 of 5 steps answered, 6 mismatches
-
-    """
-  expect replay_with_changes(session) == CommandResult { exit_code: 1, stdout }
-}
-
-test "a wrapped PIN of eight digits is hidden, and readings that make a short one aren't"
-    with scenarios {
-  session = """
-    > psu UNLOCK 1234
-    < psu status=ok
-    > dmm UNLOCK 90817263
-    < dmm status=ok
-    > psu READ
-    < psu b=1 c=2
-    ! psu b=12 c=34
-    > dmm READ
-    < dmm b=1 c=2
-    ! dmm b=90817 c=263
-    """
-  stdout = """
-    step 3 (line 5), psu: b: expected 1, saw 12, off by +11
-    step 3 (line 5), psu: c: expected 2, saw 34, off by +32
-    step 4 (line 7), dmm: b: expected 1, saw <hidden>
-    step 4 (line 7), dmm: c: expected 2, saw <hidden>
-    FAILED: 4 of 4 steps answered, 4 mismatches
-
-    """
-  expect replay_with_changes(session, options: "--drift") == CommandResult { exit_code: 1, stdout }
-}
-
-test "the report doesn't put a passphrase's words back in order" with scenarios {
-  session = """
-    > psu UNLOCK open sesame
-    < psu status=ok
-    > psu LOG?
-    < psu arg1=none arg2=none
-    ! psu arg2=sesame arg1=open
-    > psu ARGS?
-    < psu arg1=none len1=4 arg2=none
-    ! psu arg1=open len1=4 arg2=sesame
-    > psu DOOR?
-    < psu door=shut
-    ! psu door=open
-    """
-  stdout = """
-    step 2 (line 3), psu: arg1: expected none, saw <hidden>
-    step 2 (line 3), psu: arg2: expected none, saw <hidden>
-    step 3 (line 5), psu: arg1: expected none, saw <hidden>
-    step 3 (line 5), psu: arg2: expected none, saw <hidden>
-    step 4 (line 7), psu: door: expected shut, saw open
-    FAILED: 4 of 4 steps answered, 5 mismatches
-
-    """
-  expect replay_with_changes(session) == CommandResult { exit_code: 1, stdout }
 }
 
 test "a log that ends early passes, and its repeated replies are counted" with scenarios {
