@@ -66,6 +66,32 @@ test "the demo's new firmware fails" with scenarios {
   expect run_with(demo(), "session limits --fakes log") == CommandResult { exit_code: 1, stdout }
 }
 
+test "files may have CR LF, comments and escapes, and the log may be in another order"
+    with scenarios {
+  recorded: [Str] = [
+    "# bench 2",
+    "",
+    "> psu STATE",
+    `< psu volts=1.0 mode=CV label="rail \"A\"" dir="C:\\cal"`,
+    "  # idle",
+    "> psu OFF",
+    "< psu",
+  ]
+  log: [Str] = [
+    "> psu OFF",
+    "< psu",
+    "> psu STATE",
+    `< psu dir=C:\cal label="rail \"B\"" mode="CV" volts=1.1`,
+  ]
+  stdout = """
+    step 1 (line 3), psu: label: expected "rail \\"A\\"", saw "rail \\"B\\""
+    FAILED: 2 of 2 steps answered, 1 mismatch
+
+    """
+  expect replay_on_fakes(recorded.join("\r\n") + "\r\n", "psu volts 0.1\r\n", log.join("\n") + "\n")
+    == CommandResult { exit_code: 1, stdout }
+}
+
 test "a report that can't be written isn't a pass" with scenarios {
   on_machine(demo(), () => {
     process = start_command("session limits --fakes session")

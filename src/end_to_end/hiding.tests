@@ -220,3 +220,159 @@ test "the report doesn't put a passphrase's words back in order" with scenarios 
     """
   expect replay_with_changes(session) == CommandResult { exit_code: 1, stdout }
 }
+
+test "a refused unlock's retry is sent, and both replies' values are hidden" with scenarios {
+  recorded = """
+    > psu UNLOCK old-key
+    < psu status=denied tries=1
+    > psu UNLOCK tiger-lily-42
+    < psu status=ok level=2
+    > psu MEASURE
+    < psu volts=5
+    """
+  log = """
+    > psu UNLOCK tiger-lily-42
+    < psu status=ok level=3
+    > psu MEASURE
+    < psu volts=5.0
+    """
+  stdout = """
+    step 1 (line 1), psu: tries: expected <hidden>, saw <no such field>
+    step 2 (line 3), psu: level: expected <hidden>, saw <hidden>
+    FAILED: 3 of 3 steps answered, 2 mismatches
+
+    """
+  expect replay_on_fakes(recorded, "", log) == CommandResult { exit_code: 1, stdout }
+}
+
+test "a passphrase in the fakes' log is hidden, even if its fake stays locked" with scenarios {
+  recorded = """
+    > psu MEASURE
+    < psu volts=5
+    > dmm NOTE?
+    < dmm note=none
+    """
+  log = """
+    > psu UNLOCK barley
+    < psu status=ok
+    > psu MEASURE
+    < psu volts=5
+    > dmm NOTE?
+    < dmm note=Barley
+    """
+  stdout = """
+    step 1 (line 1), psu: volts: expected 5 within 1%, saw <no such field>
+    step 1 (line 1), psu: error: expected <no such field>, saw locked
+    step 2 (line 3), dmm: note: expected none, saw <hidden>
+    FAILED: 2 of 2 steps answered, 3 mismatches
+
+    """
+  expect replay_on_fakes(recorded, "* * 1%", log) == CommandResult { exit_code: 1, stdout }
+}
+
+test "eight bytes of a passphrase hide a value, and seven don't" with scenarios {
+  session = """
+    > psu UNLOCK correct horse battery
+    < psu status=ok
+    > psu LOG? 1
+    < psu last=none
+    ! psu last="got correct ..."
+    > psu LOG? 2
+    < psu last=none
+    ! psu last=ECT_HORS
+    > psu LOG? 3
+    < psu last=none
+    ! psu last=correct%20horse
+    > psu LOG? 4
+    < psu last=none
+    ! psu last=orsebatt
+    > psu LOG? 5
+    < psu last=none
+    ! psu last=correct
+    > psu LOG? 6
+    < psu last=none
+    ! psu last="battery low"
+    """
+  stdout = """
+    step 2 (line 3), psu: last: expected none, saw <hidden>
+    step 3 (line 5), psu: last: expected none, saw <hidden>
+    step 4 (line 7), psu: last: expected none, saw <hidden>
+    step 5 (line 9), psu: last: expected none, saw <hidden>
+    step 6 (line 11), psu: last: expected none, saw correct
+    step 7 (line 13), psu: last: expected none, saw "battery low"
+    FAILED: 7 of 7 steps answered, 6 mismatches
+
+    """
+  expect replay_with_changes(session) == CommandResult { exit_code: 1, stdout }
+}
+
+test "a name or a tolerance with a whole passphrase is hidden, and keeps its drift" with scenarios {
+  session = """
+    > oven UNLOCK temperature lab
+    < oven status=ok
+    > dmm UNLOCK 4711
+    < dmm status=ok
+    > oven READ
+    < oven temperature=20 temperature_lab=1
+    ! oven temperature=21 temperature_lab=2
+    > dmm4711 READ
+    < dmm4711 volts=1
+    ! dmm4711 volts=2
+    """
+  stdout = """
+    step 3 (line 5), oven: temperature: expected 20, saw 21, off by +1
+    step 3 (line 5), oven: <hidden>: expected 1, saw 2, off by +1
+    step 4 (line 7), <hidden>: volts: expected 1 within <hidden>, saw 2, off by +1
+    FAILED: 4 of 4 steps answered, 3 mismatches
+
+    """
+  expect replay_with_changes(session, "* volts 0.4711", "--drift")
+    == CommandResult { exit_code: 1, stdout }
+}
+
+test "a passphrase that reads as fields hides its own reply, and no other" with scenarios {
+  session = """
+    > psu UNLOCK user=admin pass=hunter2
+    < psu status=ok
+    > psu LOG?
+    < psu mode=CV
+    ! psu mode=CC user=admin pass=hunt
+    > psu MODE?
+    < psu mode=CV
+    ! psu mode=CC
+    """
+  stdout = """
+    step 2 (line 3), psu: mode: expected CV, saw <hidden>
+    step 2 (line 3), psu: <hidden>: expected <no such field>, saw <hidden>
+    step 2 (line 3), psu: <hidden>: expected <no such field>, saw <hidden>
+    step 3 (line 5), psu: mode: expected CV, saw CC
+    FAILED: 3 of 3 steps answered, 4 mismatches
+
+    """
+  expect replay_with_changes(session) == CommandResult { exit_code: 1, stdout }
+}
+
+test "neither a PIN nor a passphrase of symbols hides the drifts beside it" with scenarios {
+  session = """
+    > psu UNLOCK 4711
+    < psu status=ok
+    > dmm UNLOCK p@$$
+    < dmm status=ok
+    > psu LOG?
+    < psu last=1 key=4711 count=1
+    ! psu last=4711 key=1 count=3
+    > dmm LOG?
+    < dmm last=none amps=1
+    ! dmm last=P@$$ amps=15
+    """
+  stdout = """
+    step 3 (line 5), psu: last: expected 1, saw <hidden>
+    step 3 (line 5), psu: key: expected <hidden>, saw 1
+    step 3 (line 5), psu: count: expected 1, saw 3, off by +2
+    step 4 (line 7), dmm: last: expected none, saw <hidden>
+    step 4 (line 7), dmm: amps: expected 1, saw 15, off by +14
+    FAILED: 4 of 4 steps answered, 5 mismatches
+
+    """
+  expect replay_with_changes(session, options: "--drift") == CommandResult { exit_code: 1, stdout }
+}

@@ -5,6 +5,9 @@ import ../main { Files, demo, replay_on_fakes, run_with }
 const unlock_problem: Str =
   "an unlock has to be a step of its own: expected UNLOCK in capitals, a space and a passphrase"
 
+const order_problem: Str =
+  "this command comes before its instrument has answered an UNLOCK with status=ok"
+
 fn refusal(message: Str) -> CommandResult {
   CommandResult { exit_code: 2, stderr: "busreplay: {message}\n" }
 }
@@ -17,9 +20,7 @@ test "wrong input is refused without being quoted" with scenarios {
   expect run_with(demo(), "session limits --fakes limits")
     == refusal("line 2 of the fakes' log: expected >, an instrument and a command")
   expect replay_on_fakes("> psu READ\n< psu\n> psu UNLOCK sesame\n< psu status=ok", "", "")
-    == refusal(
-      "line 1 of the recording: this command comes before its instrument has answered an UNLOCK with status=ok"
-    )
+    == refusal("line 1 of the recording: {order_problem}")
   expect replay_on_fakes("# nothing yet", "", "") == refusal("the recording has no steps")
 }
 
@@ -48,6 +49,19 @@ test "a default can't have a second line" with scenarios {
   second = each("psu * 1", "psu * ignore", "* volts text")
   expect replay_on_fakes(recorded, "psu * 1\n* volts 1\n{second}", recorded)
     == refusal("line 3 of the tolerance file: this field already has a tolerance")
+}
+
+test "even a harmless query can't come before its instrument's unlock" with scenarios {
+  recorded = """
+    > dmm READ
+    < dmm ohms=1
+    > psu *IDN?
+    < psu model=P1
+    > psu UNLOCK sesame
+    < psu status=ok
+    """
+  expect replay_on_fakes(recorded, "", recorded)
+    == refusal("line 3 of the recording: {order_problem}")
 }
 
 test "an unlock with a no-break space isn't sent as a command" with scenarios {
