@@ -5,7 +5,7 @@ import ./replies { Reply, Value }
 import ./tolerances { Entry, Tolerances }
 import ./traces
 
-pub data Comparison {
+pub data DifferingFields {
   mismatched: List<Text>,  // the recorded fields that are wrong or missing, and then any new ones
   ignored: List<Text>,     // the fields that differ, but that `ignore` accepts
 }
@@ -96,7 +96,7 @@ fn ignores(name: Str, step: Step, seen: Reply, entry: read Entry?) -> Bool {
     and not (step.request is :unlock(_) and name == "status")
 }
 
-pub fn compare(step: Step, seen: Reply, tolerances: Tolerances) -> Comparison {
+pub fn compare(step: Step, seen: Reply, tolerances: Tolerances) -> DifferingFields {
   claim every name: Text {
     entry = tolerances.find(step.instrument, name)
     result.mismatched.has(name)
@@ -130,7 +130,7 @@ pub fn compare(step: Step, seen: Reply, tolerances: Tolerances) -> Comparison {
     not field_matches(name, step.reply, seen, tolerances.find(step.instrument, name))
   })
 
-  Comparison {
+  DifferingFields {
     mismatched: differing.filter(
       name => not ignores(name, step, seen, tolerances.find(step.instrument, name))
     ),

@@ -7,7 +7,7 @@ fn compare_under(
   take request: Request,
   recorded: Str,
   seen: Str,
-) -> Comparison {
+) -> DifferingFields {
   reply = Reply.parse(recorded) else panic("the recorded reply is valid")
   got = Reply.parse(seen) else panic("the seen reply is valid")
   compare(Step { line: 1, instrument, request, reply }, got, Tolerances.parse(limits))
@@ -64,13 +64,13 @@ test "ignore accepts any value, and counts those that an empty file would refuse
   recorded = `a=1 b=1.0 c=on d=1,2 e=1 f=x`
   seen = `a=2 b=1 c="on" d=1,2.0 e="1" f=y`
   expect compare_under("* * ignore\n* f text", "psu", :command("READ"), recorded, seen)
-    == Comparison { mismatched: ["f"], ignored: ["a", "d", "e"] }
+    == DifferingFields { mismatched: ["f"], ignored: ["a", "d", "e"] }
 }
 
 test "ignore accepts a new field only if the deciding line names it" {
   limits = "psu * ignore\npsu fan ignore\n* led ignore\n* hot ignore\npsu hot 1"
   expect compare_under(limits, "psu", :command("READ"), "", "fan=on led=1 hot=1 error=overheat")
-    == Comparison { mismatched: ["hot", "error"], ignored: ["fan", "led"] }
+    == DifferingFields { mismatched: ["hot", "error"], ignored: ["fan", "led"] }
 }
 
 fn unlock() -> Request { :unlock(passphrases.seal("sesame")) }
@@ -84,7 +84,7 @@ test "an unlock's ignored status is compared as if it had no line" {
     ("", "status=ok"),
   )
   expect compare_under(limits, "psu", unlock(), "{recorded} tries=1", "{seen} tries=2")
-    == Comparison { mismatched: ["status"], ignored: ["tries"] }
+    == DifferingFields { mismatched: ["status"], ignored: ["tries"] }
   expect compare_under(limits, "psu", unlock(), "status=1", "status=1.0")
-    == Comparison { mismatched: [], ignored: [] }
+    == DifferingFields { mismatched: [], ignored: [] }
 }

@@ -210,7 +210,7 @@ fn Decoding.key(self, text: Str) -> Text {
 }
 
 // A text is searched as it is, and as words, since `open_sesame` gives away `open sesame`.
-fn readings(text: Str) -> [Text; 2] {
+fn views(text: Str) -> [Text; 2] {
   words = if text.has('%') {
     words_of(text.bytes.percent_decode_lenient().utf8_lossy())
   } else {
@@ -220,11 +220,11 @@ fn readings(text: Str) -> [Text; 2] {
   [text.lower_ascii(), words]
 }
 
-// Returns how many times a whole passphrase appears in a reading.
-fn Detector.count_whole(self, reading: Str) -> Int {
+// Returns how many times a whole passphrase appears in a view.
+fn Detector.count_whole(self, view: Str) -> Int {
   claim every known: Passphrase {
     core = lowered_core(known)
-    if @knows(known) and core.size > 0 and reading.contains(core) { result > 0 }
+    if @knows(known) and core.size > 0 and view.contains(core) { result > 0 }
   }
 
   var total = 0
@@ -232,12 +232,12 @@ fn Detector.count_whole(self, reading: Str) -> Int {
     invariant total >= 0
     invariant every known: Passphrase {
       core = lowered_core(known)
-      if @knows(known) and core.size > 0 and reading.contains(core) and not _rest.has(core.size) {
+      if @knows(known) and core.size > 0 and view.contains(core) and not _rest.has(core.size) {
         total > 0
       }
     }
 
-    if size > 0 { total += count_any_of(group, size, reading) }
+    if size > 0 { total += count_any_of(group, size, view) }
   }
 
   total
@@ -272,11 +272,11 @@ fn count_any_of(spellings: Set<List<u8>>, size: Int, text: Str) -> Int {
   total
 }
 
-// Returns how many places in a reading have a part of a passphrase that `counts` accepts.
-fn Detector.count_fragments(self, reading: Str, counts: fn([u8]) -> Bool) -> Int {
+// Returns how many places in a view have a part of a passphrase that `counts` accepts.
+fn Detector.count_fragments(self, view: Str, counts: fn([u8]) -> Bool) -> Int {
   var total = 0
-  for end in fragment_size..=reading.size {
-    part = reading.bytes[end - fragment_size..end]
+  for end in fragment_size..=view.size {
+    part = view.bytes[end - fragment_size..end]
     if counts(part) and reveal @spellings.fragments.has(part) { total += 1 }
   }
 
@@ -289,18 +289,18 @@ pub fn Detector.finds_whole(self, text: Str) -> Bool {
     if @knows(known) and appears_in(known, text) { result }
   }
 
-  readings(text).any(reading => @count_whole(reading) > 0)
+  views(text).any(view => @count_whole(view) > 0)
     or decodings(text).any(decoding => reveal @phrasings.wholes.count_in(decoding.key(text)) > 0)
 }
 
-// Returns whether the text has a passphrase, or a part of one, as a truncated echo would.
-pub fn Detector.finds_trace(self, text: Str) -> Bool {
+// Returns whether the text has a passphrase, or a fragment of one, as a truncated echo would.
+pub fn Detector.finds_remnant(self, text: Str) -> Bool {
   claim every known: Passphrase {
     if @knows(known) and appears_in(known, text) { result }
   }
 
-  readings(text).any(reading => {
-    @count_whole(reading) > 0 or @count_fragments(reading, _ => true) > 0
+  views(text).any(view => {
+    @count_whole(view) > 0 or @count_fragments(view, _ => true) > 0
   }) or decodings(text).any(decoding => @count_parts(decoding.key(text)) > 0)
 }
 
@@ -308,18 +308,18 @@ fn Detector.count_parts(self, key: Str) -> Int {
   reveal @phrasings.parts.count_in(key) + reveal @phrasings.short_pins.count_in(key)
 }
 
-// Returns whether the text has a trace of a passphrase that isn't inside any one of its pieces.
-pub fn Detector.finds_trace_across(self, text: Str, pieces: [Str]) -> Bool {
-  is_found_across(text, pieces, searched => @count_traces(searched))
+// Returns whether the text has a remnant of a passphrase that isn't inside any one of its pieces.
+pub fn Detector.finds_remnant_across(self, text: Str, pieces: [Str]) -> Bool {
+  is_found_across(text, pieces, searched => @count_remnants(searched))
     or decodings(text).any(decoding => {
       is_found_across(text, pieces, searched => @count_parts(decoding.key(searched)))
     })
 }
 
-// Returns whether a trace of a passphrase, other than a short PIN, runs on from one line to the
+// Returns whether a remnant of a passphrase, other than a short PIN, runs on from one line to the
 // next, as on a display that wraps. Punctuation beside a break may be the passphrase's own, or the
 // display's, so the lines are joined both with it and without.
-pub fn Detector.finds_trace_wrapped(self, lines: [Str]) -> Bool {
+pub fn Detector.finds_remnant_wrapped(self, lines: [Str]) -> Bool {
   unpadded = lines.map(line => unicode.trim(line))
   bare = lines.map(line => unicode.trim_where(line, c => not is_word_character(c)))
   @finds_part_across(unpadded) or (bare != unpadded and @finds_part_across(bare))
@@ -343,9 +343,9 @@ fn is_found_across(text: Str, pieces: [Str], count: fn(Str) -> Int) -> Bool {
 
 // A part that starts or ends with a separator is left out, since it needn't reach into the next
 // piece.
-fn Detector.count_traces(self, text: Str) -> Int {
-  readings(text).sum(reading => {
-    @count_whole(reading) + @count_fragments(reading, part => {
+fn Detector.count_remnants(self, text: Str) -> Int {
+  views(text).sum(view => {
+    @count_whole(view) + @count_fragments(view, part => {
       not separators.has(part[0]) and not separators.has(part[fragment_size - 1])
     })
   })

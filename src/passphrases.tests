@@ -19,19 +19,19 @@ test "a passphrase is found wherever it is, even in capitals or quotes" (
     copy passphrase.trim(),
   ] {
     expect detector.finds_whole("{before}{echo}{after}")
-    expect detector.finds_trace("{before}{echo}{after}")
+    expect detector.finds_remnant("{before}{echo}{after}")
   }
 }
 
-test "eight bytes of a passphrase are a trace of it, and seven aren't" {
+test "eight bytes of a passphrase are a remnant of it, and seven aren't" {
   detector = detector_of(["correct horse battery"])
-  expect detector.finds_trace(each("got correct ...", " BATTERY", "ect hors"))
-  expect not detector.finds_trace(each("correct", "battery low", ""))
+  expect detector.finds_remnant(each("got correct ...", " BATTERY", "ect hors"))
+  expect not detector.finds_remnant(each("correct", "battery low", ""))
   expect not detector.finds_whole("correct horse batter")
 }
 
 test "a passphrase that was sent in quotes is found without them" {
-  expect detector_of([`"sesame"`]).finds_trace("sesame")
+  expect detector_of([`"sesame"`]).finds_remnant("sesame")
 }
 
 test "each of many PINs is found, and no other number is" (number: u16) {
@@ -51,11 +51,11 @@ test "each gap in a passphrase, or in eight bytes of it, may come back in its ow
     ("!@# $%^", "!@#$%^"),
     ("red fox 42 jumps", "RedFox_4..."),
   )
-  expect detector_of([passphrase]).finds_trace(echo)
+  expect detector_of([passphrase]).finds_remnant(echo)
 }
 
 test "a gap has no letter or digit in it, and a word has no gap" {
-  expect not detector_of(["red fox 42"]).finds_trace(each("redXfox42", "red1fox42", "r_edfo_x42"))
+  expect not detector_of(["red fox 42"]).finds_remnant(each("redXfox42", "red1fox42", "r_edfo_x42"))
 }
 
 test "every letter of a passphrase is found in its other cases" {
@@ -65,7 +65,7 @@ test "every letter of a passphrase is found in its other cases" {
     .filter(c => unicode.upper("{c}") != unicode.lower("{c}") and unicode.is_letter(c))
     .filter(c => {
       detector = detector_of(["1{c}2"])
-      not [unicode.upper("1{c}2"), unicode.lower("1{c}2")].all(echo => detector.finds_trace(echo))
+      not [unicode.upper("1{c}2"), unicode.lower("1{c}2")].all(echo => detector.finds_remnant(echo))
     })
 
   expect missed == []
@@ -84,11 +84,11 @@ test "any of the four i's may come back as any other" (drawn: List<(Letter, Lett
   passphrase = start + drawn.map(((sent, _)) => sent.text).join("") + end
   echo = unicode.upper(start) + drawn.map(((_, came)) => came.text).join("") + end
   detector = detector_of([passphrase])
-  expect detector.finds_whole(echo) and detector.finds_trace(echo)
+  expect detector.finds_whole(echo) and detector.finds_remnant(echo)
 }
 
-test "eight bytes of a Turkish passphrase are a trace of it, even if its capitals are shorter" {
+test "eight bytes of a Turkish passphrase are a remnant of it, even if its capitals are shorter" {
   detector = detector_of(["kırmızı"])
-  expect detector.finds_trace(each("kırmız", "KIRMIZ", "IRMIZI"))
-  expect not detector.finds_trace(each("kırmı", "KIRMI"))
+  expect detector.finds_remnant(each("kırmız", "KIRMIZ", "IRMIZI"))
+  expect not detector.finds_remnant(each("kırmı", "KIRMI"))
 }

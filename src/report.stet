@@ -293,9 +293,9 @@ fn write_drift(edit page: Page, recorded: Str, seen: Str, step: Step, detector: 
 fn splits_passphrase(reply: Reply, detector: Detector) -> Bool {
   names = reply.fields.map((name, _) => name[..])
   values = reply.fields.values()
-  detector.finds_trace_across(reply.written, names + values.map(value => value.written[..]))
+  detector.finds_remnant_across(reply.written, names + values.map(value => value.written[..]))
     or runs_through(values, detector)
-    or (names.size > 1 and detector.finds_trace_across(names.join(" "), names))
+    or (names.size > 1 and detector.finds_remnant_across(names.join(" "), names))
 }
 
 // Returns what a step's lines give of one of its replies, from the top down. Of a trace, that's one
@@ -323,7 +323,7 @@ fn reads_down(listed: [Value], detector: Detector) -> Bool {
   if runs_through(listed, detector) { return true }
   if listed.size < 3 { return false }
 
-  shown = listed.filter(value => not detector.finds_trace(value.written))
+  shown = listed.filter(value => not detector.finds_remnant(value.written))
   shown.size < listed.size and runs_through(shown, detector)
 }
 
@@ -332,8 +332,8 @@ fn runs_through(values: [Value], detector: Detector) -> Bool {
   if values.size < 2 { return false }
 
   written = values.map(value => value.written[..])
-  detector.finds_trace_across(written.join(" "), written)
-    or detector.finds_trace_wrapped(values.map(value => value.as_text()))
+  detector.finds_remnant_across(written.join(" "), written)
+    or detector.finds_remnant_wrapped(values.map(value => value.as_text()))
 }
 
 fn show_field(edit page: Page, side: Side, step: Step, detector: Detector) -> Text? {
@@ -384,8 +384,8 @@ fn printable(written: Str, step: Step, detector: Detector) -> Text? {
   if step.request is :unlock(_) and written is not "ok" | "denied" { return none }
 
   escaped = error.printable(written, Int.max_value())
-  is_unsafe = detector.finds_trace(written)
-    or (escaped != written and detector.finds_trace(escaped))
+  is_unsafe = detector.finds_remnant(written)
+    or (escaped != written and detector.finds_remnant(escaped))
     or lists_passphrase(written, detector)
   if is_unsafe { none } else { escaped }
 }
@@ -396,8 +396,8 @@ fn lists_passphrase(text: Str, detector: Detector) -> Bool {
 
   pairs = text.words().map(word => word.cut('='))
   values = replies.loose_values(text)
-  detector.finds_trace(pairs.map(((name, _)) => name).join(" "))
-    or detector.finds_trace(pairs.map(((name, value)) => value else name).join(" "))
-    or detector.finds_trace(values.join(" "))
-    or detector.finds_trace_wrapped(values.map(value => value[..]))
+  detector.finds_remnant(pairs.map(((name, _)) => name).join(" "))
+    or detector.finds_remnant(pairs.map(((name, value)) => value else name).join(" "))
+    or detector.finds_remnant(values.join(" "))
+    or detector.finds_remnant_wrapped(values.map(value => value[..]))
 }

@@ -37,7 +37,7 @@ fn judge_reply(step: Step, reply: [u8], tolerances: Tolerances) -> Judgment {
   }
 
   seen = Reply.parse(reply) else return Judgment { difference: :malformed(reply), ignored: 0 }
-  matching.Comparison { mismatched, ignored } = matching.compare(step, seen, tolerances)
+  matching.DifferingFields { mismatched, ignored } = matching.compare(step, seen, tolerances)
   Judgment {
     difference: if mismatched.is_empty() { none } else { :fields(seen, mismatched) },
     ignored: ignored.size,
