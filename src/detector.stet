@@ -2,8 +2,8 @@
 part of passphrases
 
 import unicode
-import ./phrases { Phrases, is_word_character }
-import ./replies
+import ./search/phrases { Phrases, is_word_character }
+import ./search/forms { Forms, fold_case, words_of }
 
 // This many bytes in a row count as part of a passphrase. With fewer, ordinary words would too.
 const fragment_size = 8
@@ -60,31 +60,17 @@ pub fn Detector.add(edit self, passphrase: Passphrase) {
     if (old self).knows(other) { @knows(other) }
   }
 
-  plain = (reveal passphrase).trim().lower_ascii()
-  unquoted = plain.trim_chars(`"`)  // An instrument may take the quotes off `UNLOCK "sesame"`.
-  written = [copy plain, copy unquoted, replies.escape(plain), replies.escape(unquoted)]
+  ways = Forms.of(reveal passphrase)
   edit spellings = reveal @spellings
-  for spelling in written { spellings.add(spelling) }
-
-  // Words don't give away a passphrase that's mostly symbols, and the p of `p@$$` is everywhere.
-  words = words_of(plain)
-  letters = words.replace(" ", "")
-  is_mostly_words = 2 * letters.char_count() >= plain.words().list().join("").char_count()
-  if is_mostly_words {
-    spellings.add(words)
-    spellings.add(letters)
-  }
-
+  for spelling in ways.spellings() { spellings.add(spelling) }
   edit phrasings = reveal @phrasings
-  phrasings.add(plain, written, is_mostly_words)
+  phrasings.add(ways)
 }
 
-fn Phrasings.add(edit self, plain: Str, spellings: [Text], is_mostly_words: Bool) {
-  if not @added.add(plain) { return }
+fn Phrasings.add(edit self, ways: Forms) {
+  if not @added.add(ways.plain) { return }
 
-  var forms = Set.of(Set.of(spellings).map(spelling => phrase_of(spelling)))
-  if is_mostly_words { forms.add(words_of(fold_case(plain))) }
-  for phrase in forms {
+  for phrase in ways.phrases() {
     @wholes.add(with_plain_i(phrase.first_bytes(longest_phrase)))
     edit parts = if is_short_pin(phrase) { @short_pins } else { @parts }
     for part in parts_of(phrase) { parts.add(with_plain_i(part)) }
@@ -108,37 +94,9 @@ fn Spellings.add(edit self, spelling: Str) {
   }
 }
 
-// Returns just the letters and digits, in lower case, with one space wherever anything else parted
-// them.
-fn words_of(text: Str) -> Text {
-  var words = "", is_in_gap = false
-  words.reserve(text.size)
-  for c in unicode.name_key(text).chars {
-    if is_word_character(c) {
-      if is_in_gap and not words.is_empty() { words.push(' ') }
-      words.push_char(c)
-    }
-
-    is_in_gap = not is_word_character(c)
-  }
-
-  words
-}
-
-// Unicode folds İ to an i and a loose dot, which would part its word.
-fn fold_case(text: Str) -> Text { unicode.name_key(text).replace("i\u{307}", "ı") }
-
 // Turkish pairs i with İ and ı with I, so all four count as one letter. A phrase is cut into parts
 // before this shortens it.
 fn with_plain_i(folded: Str) -> Text { folded.replace("ı", "i") }
-
-// Returns a spelling's words, between the symbols that it starts and ends with.
-fn phrase_of(spelling: Str) -> Text {
-  key = fold_case(spelling)
-  (start, rest) = unicode.split_prefix_where(key, c => not is_word_character(c))
-  (middle, end) = unicode.split_suffix_where(rest, c => not is_word_character(c))
-  unicode.words("{start}{words_of(middle)}{end}").join(" ")
-}
 
 // Returns each fragment of a phrase, widened until it neither starts nor ends in a gap or a
 // character. A shorter phrase is its own only part.

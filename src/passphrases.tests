@@ -1,3 +1,5 @@
+import ./replies
+
 fn detector_of(texts: [Str]) -> Detector {
   var detector = Detector.new()
   for text in texts { detector.add(seal(text)) }
