@@ -1,3 +1,4 @@
+import unicode
 import ./replies
 
 fn detector_of(texts: [Str]) -> Detector {
@@ -30,6 +31,20 @@ test "eight bytes of a passphrase are a remnant of it, and seven aren't" {
   expect detector.finds_remnant(each("got correct ...", " BATTERY", "ect hors"))
   expect not detector.finds_remnant(each("correct", "battery low", ""))
   expect not detector.finds_whole("correct horse batter")
+}
+
+// Returns whether the exact search finds a remnant in the text, and whether the loose one does.
+fn found_by_each(passphrase: Str, text: Str) -> (Bool, Bool) {
+  detector = detector_of([passphrase])
+  (reveal detector.spellings.finds_remnant(text), reveal detector.phrasings.finds_remnant(text))
+}
+
+test found_by_each {
+  "correct horse", "correct_horse"   => (true, true)
+  "correct horse", "got correct ..." => (true, false)
+  "a!@#$%^&*b", "!@#$%^&*"           => (true, false)
+  "red fox 42", "RedFox_42"          => (false, true)
+  "kırmızı", "KIRMIZI"               => (false, true)
 }
 
 test "a passphrase that was sent in quotes is found without them" {
