@@ -1,29 +1,32 @@
-// Writes the report. All text from a file or the bus goes through `show_name` or `show_value`, and
-// a step's command is never shown, since it could be a misspelled unlock.
-import error
-import ./matching
+// Words the report. hiding.stet decides what it may show of the text from a file or the bus, and
+// only `show` puts that on the page. A step's command is never shown, since it could be a
+// misspelled unlock.
+import ./hiding { Screen, is_safe }
+import ./listing { FieldMismatch, Listed }
 import ./numbers { Number }
 import ./pages { Page }
-import ./passphrases { Detector, Passphrase }
+import ./passphrases { Detector }
 import ./recording { Step }
 import ./replay { Stop }
-import ./replies { Reply, Value }
-import ./tolerances { Entry, Tolerances }
-import ./traces
+import ./replies { Reply }
+import ./tolerances { Tolerances }
 import ./verdict { Finding, Outcome, Verdict }
 
-const hidden: Literal = "<hidden>"
+// What all of a report's lines are written from.
+type Writer {
+  steps: [Step],
+  tolerances: read Tolerances,
+  detector: read Detector,
+  shows_drift: Bool,
+}
+
+// What may be shown of a step's two replies.
+type Screens { recorded: Screen, seen: Screen }
 
 table heading(outcome: Outcome) -> Literal {
   :matched    => "PASSED"
   :mismatched => "FAILED"
   :stopped    => "STOPPED"
-}
-
-pub spec fn is_safe(text: Str, detector: Detector) -> Bool {
-  every known: Passphrase {
-    if detector.knows(known) { not passphrases.appears_in(known, text) }
-  }
 }
 
 spec fn mismatch_count(findings: [Finding]) -> Int {
@@ -39,19 +42,25 @@ pub fn write(
   repeats: Int = 0,
 ) -> Page {
   claim before Page.quote(_, text) { is_safe(text, detector) }
+  claim never uses Page.quote except [show]
 
   claim if not shows_drift { write_drift never called }
 
   // There's a line for each mismatch and for a stop, and they're counted in the last one.
   claim every finding in verdict.findings {
     match finding.difference {
-      :malformed(reply) => write_malformed(index: finding.index, reply: reply) called
-      :fields(seen, names) => write_fields(index: finding.index, seen: seen, names: names) called
+      :malformed(reply) => Writer.write_malformed(index: finding.index, reply: reply) called
+      :fields(seen, names) =>
+        Writer.write_fields(index: finding.index, seen: seen, names: names) called
     }
   }
 
-  claim start_line.calls.size == mismatch_count(verdict.findings) + Int(verdict.stop is not none)
-  claim if verdict.stop is some(stop) { write_stop(index: verdict.answered, stop: stop) called }
+  claim Writer.start_line.calls.size
+    == mismatch_count(verdict.findings) + Int(verdict.stop is not none)
+  claim if verdict.stop is some(stop) {
+    Writer.write_stop(index: verdict.answered, stop: stop) called
+  }
+
   claim write_summary called
   claim before write_summary(_, outcome, answered, total, mismatches, ignored, repeated) {
     outcome == verdict.outcome()
@@ -62,24 +71,22 @@ pub fn write(
       and repeated == repeats
   }
 
+  writer = Writer { steps, tolerances, detector, shows_drift }
   var page = Page.new(), mismatches = 0
   for finding in verdict.findings {
-    index = finding.index
     match finding.difference {
       :malformed(reply) => {
-        write_malformed(edit page, index, steps[index], reply, detector)
+        writer.write_malformed(edit page, finding.index, reply)
         mismatches += 1
       }
       :fields(seen, names) => {
-        write_fields(edit page, index, steps[index], seen, names, tolerances, detector, shows_drift)
+        writer.write_fields(edit page, finding.index, seen, names)
         mismatches += names.size
       }
     }
   }
 
-  if verdict.stop is some(stop) {
-    write_stop(edit page, verdict.answered, steps[verdict.answered], stop, detector)
-  }
+  if verdict.stop is some(stop) { writer.write_stop(edit page, verdict.answered, stop) }
 
   write_summary(
     edit page,
@@ -125,18 +132,19 @@ fn write_summary(
   page.say("\n")
 }
 
-fn start_line(edit page: Page, index: Size, step: Step, detector: Detector) {
+fn Writer.start_line(self, edit page: Page, index: Size) {
+  step = @steps[index]
   page.say("step ")
   page.say_number(index + 1)
   page.say(" (line ")
   page.say_number(step.line)
   page.say("), ")
-  show_name(edit page, step.instrument, detector)
+  show(edit page, hiding.shown_label(step.instrument, @detector))
   page.say(": ")
 }
 
-fn write_stop(edit page: Page, index: Size, step: Step, stop: Stop, detector: Detector) {
-  start_line(edit page, index, step, detector)
+fn Writer.write_stop(self, edit page: Page, index: Size, stop: Stop) {
+  @start_line(edit page, index)
   match stop {
     :locked => page.say("not sent, because the instrument hasn't accepted its unlock")
     :lost(loss) => page.say(loss.message)
@@ -145,135 +153,114 @@ fn write_stop(edit page: Page, index: Size, step: Step, stop: Stop, detector: De
   page.say("\n")
 }
 
-fn write_malformed(edit page: Page, index: Size, step: Step, reply: [u8], detector: Detector) {
-  start_line(edit page, index, step, detector)
+fn Writer.write_malformed(self, edit page: Page, index: Size, reply: [u8]) {
+  step = @steps[index]
+  @start_line(edit page, index)
   page.say("malformed reply: expected [")
-  if splits_passphrase(step.reply, detector) {
-    page.say(hidden)
-  } else {
-    _ = show_value(edit page, step.reply.written, step, detector)
-  }
-
+  show(edit page, Screen.of_reply(step, step.reply, [], @detector).shown_value(step.reply.written))
   page.say("], saw [")
-  _ = show_value(edit page, reply.utf8_lossy(), step, detector)
+  show(edit page, Screen.of_malformed_reply(step, @detector).shown_value(reply.utf8_lossy()))
   page.say("]\n")
 }
 
-fn write_fields(
-  edit page: Page,
-  index: Size,
-  step: Step,
-  seen: Reply,
-  names: [Text],
-  tolerances: Tolerances,
-  detector: Detector,
-  shows_drift: Bool,
-) {
-  claim start_line.calls.size == names.size
+fn Writer.write_fields(self, edit page: Page, index: Size, seen: Reply, names: [Text]) {
+  claim Writer.start_line.calls.size == names.size
 
   // A drift only comes from the two values that its own line shows, so it tells nothing new.
   claim before write_drift(_, wanted, got) {
-    last write_values returned shown and shown.0 == some(wanted) and shown.1 == some(got)
+    last Writer.write_values returned shown and shown.0 == some(wanted) and shown.1 == some(got)
   }
 
-  comparisons = names.map(name => {
-    matching.compare_traces(
-      try step.reply.fields.get(name),
-      try seen.fields.get(name),
-      tolerances.find(step.instrument, name),
-    )
-  })
-
-  is_recorded_unsafe = splits_passphrase(step.reply, detector)
-    or reads_down(listed_values(step.reply, names, comparisons), detector)
-  is_seen_unsafe = splits_passphrase(seen, detector)
-    or reads_down(listed_values(seen, names, comparisons), detector)
-  for at, name in names {
-    recorded = step.reply.fields.get(name)
-    start_line(edit page, index, step, detector)
-
-    // A name that wasn't recorded is the instrument's own text, just as a value is.
-    if recorded is none {
-      if is_seen_unsafe {
-        page.say(hidden)
-      } else {
-        _ = show_value(edit page, name, step, detector)
-      }
-    } else {
-      if is_recorded_unsafe { page.say(hidden) } else { show_name(edit page, name, detector) }
-    }
-
-    page.say(": ")
-    entry = tolerances.find(step.instrument, name)
-    shown = write_values(
-      edit page,
-      Side { value: recorded, is_unsafe: is_recorded_unsafe },
-      Side { value: seen.fields.get(name), is_unsafe: is_seen_unsafe },
-      comparisons[at],
-      entry,
+  step = @steps[index]
+  fields = names.map(name => FieldMismatch.of(name, step, seen, @tolerances))
+  screens = Screens {
+    recorded: Screen.of_reply(
       step,
-      detector,
-    )
+      step.reply,
+      fields.filter_map(field => field.recorded),
+      @detector,
+    ),
+    seen: Screen.of_reply(step, seen, fields.filter_map(field => field.seen), @detector),
+  }
+
+  for field in fields {
+    @start_line(edit page, index)
+    write_name(edit page, field, screens)
+    shown = @write_values(edit page, field, screens)
 
     // With one value and the drift, a reader could work out the other, so both have to be shown.
-    if shows_drift and entry?.rule is not some(:as_text) and shown is (some(wanted), some(got)) {
-      write_drift(edit page, wanted, got, step, detector)
+    if @shows_drift and not field.is_marked_as_text() and shown is (some(wanted), some(got)) {
+      write_drift(edit page, wanted, got, screens.seen)
     }
 
     page.say("\n")
   }
 }
 
-// A field's value in one of the two replies, and whether a passphrase runs across that reply.
-type Side { value: read Value?, is_unsafe: Bool }
+// A name that wasn't recorded is the instrument's own text, just as a value is.
+fn write_name(edit page: Page, field: FieldMismatch, screens: Screens) {
+  if field.is_recorded {
+    show(edit page, screens.recorded.shown_label(field.name))
+  } else {
+    show(edit page, screens.seen.shown_value(field.name))
+  }
+
+  page.say(": ")
+}
 
 // Returns the recorded and the seen value or point, each only if the line shows it.
-fn write_values(
+fn Writer.write_values(
+  self,
   edit page: Page,
-  recorded: Side,
-  seen: Side,
-  comparison: traces.Comparison?,
-  entry: read Entry?,
-  step: Step,
-  detector: Detector,
+  field: FieldMismatch,
+  screens: Screens,
 ) -> (Text?, Text?) {
   claim if result.0 is some(expected) { Page.quote(text: expected) called }
   claim if result.1 is some(saw) { Page.quote(text: saw) called }
 
-  match comparison {
-    some(:other_size(wanted, got)) => {
-      page.say("expected ")
-      page.say_count(wanted)
-      page.say(" points, saw ")
-      page.say_count(got)
-      (none, none)
-    }
-    some(:out_of_tolerance(count, total, first)) => {
-      page.say_count(count)
-      page.say(" of ")
-      page.say_count(total)
-      page.say(" points out of tolerance, first at point ")
-      page.say_number(first + 1)
-      page.say(": expected ")
-      expected = show_point(edit page, recorded, first, step, detector)
-      show_tolerance(edit page, entry, detector)
-      page.say(", saw ")
-      (expected, show_point(edit page, seen, first, step, detector))
-    }
-    some(:matched) => panic("only mismatches are reported")
-    none => {
-      page.say("expected ")
-      expected = show_field(edit page, recorded, step, detector)
-      if recorded.value?.meaning is some(:number(_)) { show_tolerance(edit page, entry, detector) }
-      page.say(", saw ")
-      (expected, show_field(edit page, seen, step, detector))
-    }
+  if field.comparison is some(:other_size(wanted, got)) {
+    page.say("expected ")
+    page.say_count(wanted)
+    page.say(" points, saw ")
+    page.say_count(got)
+    return (none, none)
   }
+
+  if field.comparison is some(:out_of_tolerance(count, total, first)) {
+    page.say_count(count)
+    page.say(" of ")
+    page.say_count(total)
+    page.say(" points out of tolerance, first at point ")
+    page.say_number(first + 1)
+    page.say(": ")
+  }
+
+  page.say("expected ")
+  expected = write_listed(edit page, field.recorded, screens.recorded)
+  if field.tolerance() is some(tolerance) {
+    page.say(" within ")
+    show(edit page, hiding.shown_label(tolerance, @detector))
+  }
+
+  page.say(", saw ")
+  (expected, write_listed(edit page, field.seen, screens.seen))
 }
 
-// Writes nothing unless both values are numbers. A drift from 0 is the seen number in another
-// spelling, so it could have a passphrase that wasn't recognized there.
-fn write_drift(edit page: Page, recorded: Str, seen: Str, step: Step, detector: Detector) {
+// Returns the text that it showed, if any.
+fn write_listed(edit page: Page, listed: Listed?, screen: Screen) -> Text? {
+  value = listed else {
+    page.say("<no such field>")
+    return none
+  }
+
+  text = screen.shown_listed(value)
+  show(edit page, text)
+  text
+}
+
+// Writes nothing unless both values are numbers. There's no `off by <hidden>`, which would tell
+// that the drift spells a passphrase.
+fn write_drift(edit page: Page, recorded: Str, seen: Str, screen: Screen) {
   claim before Page.quote(_, text) {
     Number.parse(recorded) is some(wanted)
       and Number.parse(seen) is some(got)
@@ -283,121 +270,12 @@ fn write_drift(edit page: Page, recorded: Str, seen: Str, step: Step, detector: 
   wanted = Number.parse(recorded) else return
   got = Number.parse(seen) else return
   drift = numbers.drift_between(wanted, got) else panic("equal numbers aren't a mismatch")
-  if printable(drift, step, detector) is none { return }
-  page.say(", off by ")
-  page.quote(drift)
-}
-
-// An unquoted passphrase such as `my key=42` reads as parts of several fields, and none of them
-// would be recognized alone. Nor would its words in `arg1=my arg2=key arg3=42`.
-fn splits_passphrase(reply: Reply, detector: Detector) -> Bool {
-  names = reply.fields.map((name, _) => name[..])
-  values = reply.fields.values()
-  detector.finds_remnant_across(reply.written, names + values.map(value => value.written[..]))
-    or runs_through(values, detector)
-    or (names.size > 1 and detector.finds_remnant_across(names.join(" "), names))
-}
-
-// Returns what a step's lines give of one of its replies, from the top down. Of a trace, that's one
-// point at most.
-fn listed_values(reply: Reply, names: [Text], comparisons: [traces.Comparison?]) -> List<Value> {
-  var listed = List<Value>()
-  for at, name in names {
-    value = reply.fields.get(name) else continue
-    match comparisons[at] {
-      none => listed.push(value)
-      some(:out_of_tolerance(_, _, first)) => {
-        point = traces.point(value.written, first) else panic("the point was compared")
-        listed.push(Value { written: point, meaning: :text(point) })
-      }
-      some(:other_size(_, _) | :matched) => {}
-    }
-  }
-
-  listed
-}
-
-// The report can bring together what a reply kept apart, since it leaves out the fields that match,
-// and lists the rest in the recording's order. A reader also skips a value that's hidden anyway.
-fn reads_down(listed: [Value], detector: Detector) -> Bool {
-  if runs_through(listed, detector) { return true }
-  if listed.size < 3 { return false }
-
-  shown = listed.filter(value => not detector.finds_remnant(value.written))
-  shown.size < listed.size and runs_through(shown, detector)
-}
-
-// Returns whether a passphrase runs through these values, broken between its words or inside one.
-fn runs_through(values: [Value], detector: Detector) -> Bool {
-  if values.size < 2 { return false }
-
-  written = values.map(value => value.written[..])
-  detector.finds_remnant_across(written.join(" "), written)
-    or detector.finds_remnant_wrapped(values.map(value => value.as_text()))
-}
-
-fn show_field(edit page: Page, side: Side, step: Step, detector: Detector) -> Text? {
-  value = side.value else return withhold(edit page, "<no such field>")
-  if side.is_unsafe { return withhold(edit page, hidden) }
-  show_value(edit page, value.written, step, detector)
-}
-
-// A point is hidden if its whole trace would be, since a passphrase may run across several points.
-fn show_point(edit page: Page, side: Side, index: Int, step: Step, detector: Detector) -> Text? {
-  value = side.value else panic("a field that has a point is there")
-  if side.is_unsafe or printable(value.written, step, detector) is none {
-    return withhold(edit page, hidden)
-  }
-
-  point = traces.point(value.written, index) else panic("the point was compared")
-  show_value(edit page, point, step, detector)
-}
-
-fn show_tolerance(edit page: Page, entry: read Entry?, detector: Detector) {
-  if entry is some(given) and given.rule is :within(_) {
-    page.say(" within ")
-    show_name(edit page, given.shown(), detector)
+  if screen.shown_drift(drift) is some(text) {
+    page.say(", off by ")
+    show(edit page, text)
   }
 }
 
-// For the user's own words: an instrument, a recorded field's name or a tolerance. Sharing a few
-// letters with a passphrase doesn't hide one.
-fn show_name(edit page: Page, name: Str, detector: Detector) {
-  if detector.finds_whole(name) { page.say(hidden) } else { page.quote(name) }
-}
-
-// Returns the text that it quoted, if any.
-fn show_value(edit page: Page, written: Str, step: Step, detector: Detector) -> Text? {
-  text = printable(written, step, detector) else return withhold(edit page, hidden)
-  page.quote(text)
-  text
-}
-
-fn withhold(edit page: Page, placeholder: Literal) -> Text? {
-  page.say(placeholder)
-  none
-}
-
-// Returns a value as the report may show it, or none if it has to be hidden.
-fn printable(written: Str, step: Step, detector: Detector) -> Text? {
-  // The reply to an unlock may have the passphrase in a form that can't be recognized, such as hex.
-  if step.request is :unlock(_) and written is not "ok" | "denied" { return none }
-
-  escaped = error.printable(written, Int.max_value())
-  is_unsafe = detector.finds_remnant(written)
-    or (escaped != written and detector.finds_remnant(escaped))
-    or lists_passphrase(written, detector)
-  if is_unsafe { none } else { escaped }
-}
-
-// Text that wasn't read as fields may still look like them, as `arg=open arg=sesame` does.
-fn lists_passphrase(text: Str, detector: Detector) -> Bool {
-  if not text.has('=') { return false }
-
-  pairs = text.words().map(word => word.cut('='))
-  values = replies.loose_values(text)
-  detector.finds_remnant(pairs.map(((name, _)) => name).join(" "))
-    or detector.finds_remnant(pairs.map(((name, value)) => value else name).join(" "))
-    or detector.finds_remnant(values.join(" "))
-    or detector.finds_remnant_wrapped(values.map(value => value[..]))
+fn show(edit page: Page, shown: Str?) {
+  if shown is some(text) { page.quote(text) } else { page.say("<hidden>") }
 }
