@@ -11,4 +11,10 @@ pub fn Page.say_number(edit self, number: Int) { @text.add_int(number) }
 
 pub fn Page.say_count(edit self, count: Int) { @text.add(count.with_commas()) }
 
+pub fn Page.say_count_of(edit self, count: Int, singular: Literal, plural: Literal) {
+  @say_count(count)
+  @say(" ")
+  @say(if count == 1 { singular } else { plural })
+}
+
 pub fn Page.quote(edit self, text: Str) { @text.add(text) }

@@ -113,20 +113,17 @@ fn write_summary(
   page.say(": ")
   page.say_count(answered)
   page.say(" of ")
-  page.say_count(steps)
-  page.say(if steps == 1 { " step answered, " } else { " steps answered, " })
-  page.say_count(mismatches)
-  page.say(if mismatches == 1 { " mismatch" } else { " mismatches" })
+  page.say_count_of(steps, "step", "steps")
+  page.say(" answered, ")
+  page.say_count_of(mismatches, "mismatch", "mismatches")
   if ignored > 0 {
     page.say(", ")
-    page.say_count(ignored)
-    page.say(if ignored == 1 { " difference ignored" } else { " differences ignored" })
+    page.say_count_of(ignored, "difference ignored", "differences ignored")
   }
 
   if repeats > 0 {
     page.say(", ")
-    page.say_count(repeats)
-    page.say(if repeats == 1 { " reply repeated" } else { " replies repeated" })
+    page.say_count_of(repeats, "reply repeated", "replies repeated")
   }
 
   page.say("\n")
