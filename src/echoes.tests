@@ -1,45 +1,34 @@
-// Generates passphrases and their echoes, and expects each echo to stay out of the report.
+// Generates passphrases and their echoes, and expects each echo to stay out of the report. They're
+// drawn in two ways:
+// - As a run of `Character`s that comes back unchanged. This covers passphrases that upset the
+//   reading or the printing of a reply, with quotes, `=` and control codes anywhere in them.
+// - As an `Echo`, whose words stay the same while its gaps change. This covers all that an
+//   instrument may do to a passphrase: respell it, deal it out to fields or wrap it.
 import unicode
 import ./replies { Reply }
 import ./report { mismatches, report_on }
 
-table Piece | text: Str {
-  letter    | "Q"
-  digit     | "7"
-  space     | " "
-  equals    | "="
-  quote     | `"`
-  backslash | `\`
-  control   | "\u{1b}"
+table Character | text: Str {
+  letter        | "Q"
+  digit         | "7"
+  space         | " "
+  equals        | "="
+  quote         | `"`
+  backslash     | `\`
+  control       | "\u{1b}"
 }
 
-// Z is in every passphrase and nowhere else, so even a part of one would be noticed.
-test "no echo gets into the report, whatever the passphrase" (
-  start: List<Piece>,
-  end: List<Piece>,
-) {
-  passphrase = start.map(piece => piece.text).join("") + "Z" + end.map(piece => piece.text).join("")
-  for echo in [
-    passphrase,
-    "a={passphrase}",
-    "{passphrase}=1",
-    "a=\"{passphrase}\"",
-    "a=\"{replies.escape(passphrase)}\"",
-  ] {
-    expect not report_on("LOG?", "a=1", echo, passphrase).contains("Z")
-    if Reply.parse(echo) is not none {
-      expect not report_on("LOG?", echo, "a=1", passphrase).contains("Z")
-    }
-  }
+// Each word but `digits` has a Z or a Ж, which nothing else in the report has.
+table Word    | text: Str {
+  letter      | "z"
+  seven_bytes | "zq7zq7z"  // just too short to be a fragment
+  eight_bytes | "zq7zq7zq"
+  like_hex    | "acz"  // After a %, this starts like an escape.
+  digits      | "77"
+  cyrillic    | "ж"
 }
 
-table Word | text: Str {
-  short    | "z"
-  long     | "zq7zq7z"
-  cyrillic | "ж"
-}
-
-table Gap    | text: Str {
+table Mark   | text: Str {
   space      | " "
   spaces     | "  "
   tab        | "\t"
@@ -53,89 +42,54 @@ table Gap    | text: Str {
   backslash  | `\`
 }
 
-// Each word has a Z or a Ж, which nothing else in the report has.
-test "no echo gets into the report, whatever stands between its words" (
-  drawn: List<(Gap, Word, Gap)>,
-  is_in_capitals: Bool,
-) {
-  if drawn.is_empty() { return }  // There's no passphrase.
+// A % may pass for an escape, and `symbols` can make a passphrase mostly symbols. They aren't
+// Marks, so that each is drawn often.
+type Gap = mark(Mark) | percent | symbols
 
-  passphrase = drawn.map(((gap, word, _)) => "{gap.text}{word.text}").join("")
-  words = drawn.map(((_, word, _)) => {
-    if is_in_capitals { unicode.upper(word.text) } else { copy word.text }
-  })
-
-  respelled = List.filled_by(words.size, at => "{words[at]}{drawn[at].2.text}").join("")
-  for echo in [
-    respelled,
-    "a={respelled}",
-    "a=\"{replies.escape(respelled)}\"",
-    "a={respelled.percent_encode()}",
-    "a={words.join("")}",
-    List.filled_by(words.size, at => "a{at}={words[at]}").join(" "),
-    words.map(word => "{word}=1").join(" "),
-  ] {
-    var reports = [report_on("LOG?", "a=1", echo, passphrase)].list()
-    if Reply.parse(echo) is not none { reports.push(report_on("LOG?", echo, "a=1", passphrase)) }
-    shown = unicode.lower(reports.join(""))
-    expect not ["z", "ж", "%d0"].any(letter => shown.contains(letter))
-  }
-}
-
-table Part | text: Str {
-  letter   | "z"
-  like_hex | "acz"
-  digits   | "77"
-  long     | "zq7zq7zq"
-  cyrillic | "ж"
-}
-
-type Parting = plain(Gap) | percent | symbols
-
-fn Parting.text(self) -> Str {
+fn Gap.text(self) -> Str {
   match self {
-    :plain(gap) => gap.text
+    :mark(mark) => mark.text
     :percent => "%"
     :symbols => "@$$! "
   }
 }
 
-// A passphrase, and how it comes back. Each later word has the gap that's before it in the
-// passphrase, and the one that's there in the echo, if any.
-data Echo { first: Part, later: List<(Parting, Parting?, Part)>, ends_in_symbols: Bool }
+// A word, with the gap that's before it in the passphrase and the one that comes back, if any.
+data LaterWord { sent_gap: Gap, echoed_gap: Gap?, word: Word }
+
+// A passphrase, and how it comes back.
+data Echo { first: Word, later: List<LaterWord>, ends_in_symbols: Bool }
 
 fn Echo.ending(self) -> Str {
   if @ends_in_symbols { "#!" } else { "" }
 }
 
 fn Echo.passphrase(self) -> Text {
-  later = @later.map(((gap, _, word)) => "{gap.text()}{word.text}")
-  "{@first.text}{later.join("")}{@ending()}"
+  rest = @later.map(next => "{next.sent_gap.text()}{next.word.text}")
+  "{@first.text}{rest.join("")}{@ending()}"
 }
 
 fn Echo.text(self) -> Text {
-  later = @later.map(((_, gap, word)) => "{gap?.text() else ""}{word.text}")
-  "{@first.text}{later.join("")}{@ending()}"
+  rest = @later.map(next => "{next.echoed_gap?.text() else ""}{next.word.text}")
+  "{@first.text}{rest.join("")}{@ending()}"
+}
+
+// Returns the echo without its gaps. The last word keeps the ending.
+fn Echo.words(self) -> List<Text> {
+  var words: List<Text> = [@first.text]
+  for next in @later { words.push(next.word.text) }
+  last_at = words.size - 1
+  words[last_at].add(@ending())
+  words
+}
+
+// Such a passphrase is only recognized with the symbols at its ends.
+fn is_mostly_symbols(passphrase: Str) -> Bool {
+  characters = passphrase.char_list().filter(c => c is not ' ' | '\t')
+  2 * characters.count(c => unicode.is_letter(c) or c.is_digit()) < characters.size
 }
 
 fn quoted(text: Str) -> Text { "\"{replies.escape(text)}\"" }
-
-test "each gap of a passphrase may come back empty, or as any punctuation" (echo: Echo) {
-  passphrase = echo.passphrase()
-  for text in [echo.text(), unicode.upper(echo.text()), echo.text().percent_encode()] {
-    reply = "last={quoted("got{text}...")} n=2"
-    expect mismatches("LOG?", "last=none n=1", reply, passphrase)
-      == ["last: expected none, saw <hidden>", "n: expected 1, saw 2"]
-    expect mismatches("LOG?", reply, "last=none n=1", passphrase)
-      == ["last: expected <hidden>, saw none", "n: expected 2, saw 1"]
-    expect mismatches("LOG?", "", "? {text}", passphrase)
-      == ["malformed reply: expected [], saw [<hidden>]"]
-    if replies.is_name(text) {
-      expect mismatches("LOG?", "{text}=1", "{text}=2", passphrase)
-        == ["<hidden>: expected 1, saw 2"]
-    }
-  }
-}
 
 // Where a display breaks a text, counted in characters, and how it writes the line before that.
 data Break { at: u8, is_quoted: Bool, is_padded: Bool }
@@ -167,15 +121,86 @@ fn wrap(text: Str, breaks: Breaks) -> List<Text> {
   lines + [quoted(line)]
 }
 
-// The ticket's one exception is a break between two digits of a short PIN.
-fn parts_a_short_pin(passphrase: Str, values: [Text]) -> Bool {
-  digits = passphrase.bytes.count(byte => byte.is_digit())
-  is_short_pin = digits < 8 and not passphrase.char_list().any(c => unicode.is_letter(c))
-  is_short_pin and values[..values.size - 1].any(value => value.count("7") % 2 == 1)
-}
-
 fn fields_of(values: [Text]) -> List<Text> {
   List.filled_by(values.size, at => "line{at}={values[at]}")
+}
+
+// A wrapped PIN of under eight digits may be shown if a break parts two of its digits. A drawn
+// PIN's words are all 77, so that's when a line ends in half of one, and so has an odd number of
+// sevens.
+fn breaks_short_pin(echo: Echo, lines: [Text]) -> Bool {
+  is_pin = echo.first is :digits and echo.later.all(next => next.word is :digits)
+  is_pin and echo.passphrase().count("7") < 8 and lines.any(line => line.count("7") % 2 == 1)
+}
+
+// What's recorded after a field of the echo. None of these adds a seen value to the report.
+type Filler = nothing | matching_field | missing_field
+
+// Z is in every passphrase and nowhere else, so even a part of one would be noticed.
+test "no echo gets into the report, whatever the passphrase" (
+  start: List<Character>,
+  end: List<Character>,
+) {
+  passphrase = start.map(character => character.text).join("")
+    + "Z"
+    + end.map(character => character.text).join("")
+  for echo in [
+    passphrase,
+    "a={passphrase}",
+    "{passphrase}=1",
+    "a=\"{passphrase}\"",
+    "a=\"{replies.escape(passphrase)}\"",
+  ] {
+    expect not report_on("LOG?", "a=1", echo, passphrase).contains("Z")
+    if Reply.parse(echo) is not none {
+      expect not report_on("LOG?", echo, "a=1", passphrase).contains("Z")
+    }
+  }
+}
+
+// Here the echo may lack quotes that it needs, and may lose a mark that the passphrase starts with.
+test "no echo gets into the report, whatever stands between its words" (
+  echo: Echo,
+  start: Mark,
+  end: Mark,
+  is_in_capitals: Bool,
+) {
+  marked = "{start.text}{echo.passphrase()}"
+  passphrase = if is_mostly_symbols(marked) { echo.passphrase() } else { marked }
+  respelled = (if is_in_capitals { unicode.upper(echo.text()) } else { echo.text() }) + end.text
+  words = echo.words().map(word => if is_in_capitals { unicode.upper(word) } else { copy word })
+  for reply in [
+    respelled,
+    "a={respelled}",
+    "a={quoted(respelled)}",
+    "a={respelled.percent_encode()}",
+    "a={words.join("")}",
+    List.filled_by(words.size, at => "a{at}={words[at]}").join(" "),
+    words.map(word => "{word}=1").join(" "),
+  ] {
+    var reports = [report_on("LOG?", "a=1", reply, passphrase)].list()
+    if Reply.parse(reply) is not none { reports.push(report_on("LOG?", reply, "a=1", passphrase)) }
+    shown = unicode.lower(reports.join(""))
+    expect not ["z", "ж", "%d0"].any(letter => shown.contains(letter))
+  }
+}
+
+// Here the echo is one value, and the fields beside it have to be shown.
+test "each gap of a passphrase may come back empty, or as any punctuation" (echo: Echo) {
+  passphrase = echo.passphrase()
+  for text in [echo.text(), unicode.upper(echo.text()), echo.text().percent_encode()] {
+    reply = "last={quoted("got{text}...")} n=2"
+    expect mismatches("LOG?", "last=none n=1", reply, passphrase)
+      == ["last: expected none, saw <hidden>", "n: expected 1, saw 2"]
+    expect mismatches("LOG?", reply, "last=none n=1", passphrase)
+      == ["last: expected <hidden>, saw none", "n: expected 2, saw 1"]
+    expect mismatches("LOG?", "", "? {text}", passphrase)
+      == ["malformed reply: expected [], saw [<hidden>]"]
+    if replies.is_name(text) {
+      expect mismatches("LOG?", "{text}=1", "{text}=2", passphrase)
+        == ["<hidden>: expected 1, saw 2"]
+    }
+  }
 }
 
 test "a passphrase that runs on through values is hidden wherever the breaks fall" (
@@ -184,7 +209,7 @@ test "a passphrase that runs on through values is hidden wherever the breaks fal
 ) {
   passphrase = echo.passphrase()
   values = wrap(echo.text(), breaks)
-  if parts_a_short_pin(passphrase, values) { return }
+  if breaks_short_pin(echo, values) { return }
 
   reply = fields_of(values).join(" ")
   blank = fields_of(values.map(_ => "none")).join(" ")
@@ -201,9 +226,6 @@ test "a passphrase that runs on through values is hidden wherever the breaks fal
     == ["malformed reply: expected [], saw [<hidden>]"]
 }
 
-// What's recorded after a field of the echo. None of these adds a seen value to the report.
-type Filler = nothing | matching_field | missing_field
-
 test "a passphrase that only reads down the report's lines is hidden" (
   echo: Echo,
   breaks: Breaks,
@@ -212,7 +234,7 @@ test "a passphrase that only reads down the report's lines is hidden" (
 ) {
   passphrase = echo.passphrase()
   values = wrap(echo.text(), breaks)
-  if parts_a_short_pin(passphrase, values) { return }
+  if breaks_short_pin(echo, values) { return }
 
   var blank = "", ordered = "", shuffled = List<(u8, Text)>(), matching = ""
   for at, field in fields_of(values) {
