@@ -77,6 +77,18 @@ test "a display that has no quotes around its spaces is hidden, and so is one th
     == ["malformed reply: expected [], saw [<hidden>]"]
 }
 
+test "a malformed reply is divided into fields both at every blank and by its quotes" {
+  (passphrase, reply): (Str, Str) =
+    each(("open sesame", `last="arg=open arg=sesame" ?`), ("12=34 56", `a="UNLOCK 12=34" b="56" ?`))
+  expect mismatches("LOG?", "", reply, passphrase)
+    == ["malformed reply: expected [], saw [<hidden>]"]
+}
+
+test "eight bytes of the symbols between two words are hidden across two values" {
+  expect mismatches("LOG?", "a=x b=x", "a=!@#$ b=%^&*", passphrase: "p!@#$ %^&*q")
+    == ["a: expected x, saw <hidden>", "b: expected x, saw <hidden>"]
+}
+
 test "the points that are listed of traces are read down the lines, and their sizes aren't" {
   expect mismatches("READ", "volts=0,0 amps=0,0", "volts=31,9 amps=0,75", "31 75")
     .all(line => line.ends_with(", saw <hidden>"))
