@@ -102,7 +102,7 @@ test "a datasheet limit is a percentage plus an amount" with scenarios {
   ) == CommandResult { exit_code: 1, stdout }
 }
 
-test "traces are compared point by point, and anything else as before" with scenarios {
+test "traces are compared point by point, and other values whole" with scenarios {
   recorded: [Str] = [
     "wave=1.0,100,-50,0",
     "wave=1,2,3",
