@@ -46,7 +46,8 @@
   none, and nor has a missing trace or a field that's marked `text`.
 - Only text from a file or the bus, or a drift, is ever hidden. The report's own words and numbers,
   such as a trace's counts and positions, are always shown, since a gap in a known sentence would
-  give a passphrase away. Each side of a step is hidden separately, as README.md says, and in detail:
+  give a passphrase away. Each side of a step is hidden separately, as README.md says, and in
+  detail:
   - A passphrase's words are its runs of letters and digits. Towards eight bytes in a row of it, a
     gap between two words counts as one byte, even if it comes back empty.
   - An instrument's name, a recorded field's name or a tolerance is hidden if it has a whole

@@ -1,17 +1,63 @@
 # busreplay
 
-Replays a recorded session of an instrument bus against fake instruments, and reports every reply
-that doesn't match. Use it to check a new controller or firmware before it meets real hardware.
+Labs that automate measurements keep logs of the commands that their scripts sent to instruments,
+and of the replies. busreplay sends such a recording's steps again, one at a time, to fake
+instruments or to your own controller, and reports every reply that doesn't match. Use it to check a
+new controller or firmware before it meets real hardware. Numbers may drift as far as you allow, and
+the passphrases that unlock instruments are sent but kept out of the report.
+
+## A first replay
+This example reads three files, which come with the project. The recording, demo/session.log, has
+each command after a `>` and its reply after a `<`.
+
+    # Bench 2, with the old firmware.
+    > psu UNLOCK correct horse battery
+    < psu status=ok
+    > psu SET VOLTS 5
+    < psu status=ok
+    > psu MEASURE
+    < psu volts=5.000 amps=0.250 mode=CV
+    > dmm READ OHMS
+    < dmm ohms=+1.0000E+03 range="1 kOhm"
+    > psu HISTORY
+    < psu first="UNLOCK correct horse battery" count=3
+
+The tolerance file, demo/tolerances.txt, says how far each number may drift.
+
+    # instrument, field, tolerance
+    psu volts 0.01
+    psu amps  2%
+    dmm ohms  0.5%
+
+The fakes' log, demo/new-firmware.log, says what the fake instruments answer.
+
+    # What the fake instruments answer.
+    > psu UNLOCK correct horse battery
+    < psu status=ok
+    > psu SET VOLTS 5
+    < psu status=ok
+    > psu MEASURE
+    < psu volts=5.010 amps=0.262 mode=CC
+    > dmm READ OHMS
+    < dmm ohms=1004.9 range="1 kOhm"
+    > psu HISTORY
+    < psu first="unlock correct horse..." count=3
+
+From the top of the project, build the program and run it:
 
     stet build
     tmp/main demo/session.log demo/tolerances.txt --fakes demo/new-firmware.log
 
-That prints:
+It prints this report, and exits with 1:
 
     step 3 (line 6), psu: amps: expected 0.250 within 2%, saw 0.262
     step 3 (line 6), psu: mode: expected CV, saw CC
     step 5 (line 10), psu: first: expected <hidden>, saw <hidden>
     FAILED: 5 of 5 steps answered, 3 mismatches
+
+The volts and the ohms have drifted too, but are within their tolerances. Step 5's values differ,
+and are hidden because each has some or all of the passphrase in it. To replay against your own
+controller, give `--bus HOST:PORT` in place of `--fakes`.
 
 | Exit code | Meaning |
 |-|-|
@@ -20,22 +66,6 @@ That prints:
 | 2 | An option or a file is wrong, or the bus can't be reached. Nothing was sent. |
 | 3 | The replay stopped at a locked instrument or a missing reply. The report covers the steps before. |
 | 4 | The report couldn't be written. |
-
-## How far off a number is
-With `--drift`, a mismatch between two numbers ends with the seen value minus the recorded one,
-whether or not the field has a tolerance. It works with `--fakes` or `--bus`, and changes nothing
-else.
-
-    step 3 (line 6), psu: amps: expected 0.250 within 2%, saw 0.262, off by +0.012
-
-The drift has its sign and at most six significant digits. It's rounded away from zero, so that a
-miss never looks within its tolerance: 0.0100000001 is `+0.0100001`. If its rounded size is from
-0.0001 to 999999, it's a plain decimal, and otherwise it's written like `+6e-14` or `-9.999e-5`.
-
-A trace with points out of tolerance gets the drift of the point that its line names. There's none
-for text, a field marked `text`, a missing or unexpected field, traces of different lengths or a
-malformed reply. **Nor is there one if either value is `<hidden>`,** which the drift would give
-away, or if the drift itself has a passphrase in it.
 
 ## The recording
 Each step is a `>` line with an instrument and a command, and then a `<` line with its reply. In all
@@ -123,6 +153,22 @@ gives it. It doesn't change the exit code.
 
     PASSED: 412 of 412 steps answered, 0 mismatches, 201 differences ignored
 
+## How far off a number is
+With `--drift`, a mismatch between two numbers ends with the seen value minus the recorded one,
+whether or not the field has a tolerance. It works with `--fakes` or `--bus`, and changes nothing
+else.
+
+    step 3 (line 6), psu: amps: expected 0.250 within 2%, saw 0.262, off by +0.012
+
+The drift has its sign and at most six significant digits. It's rounded away from zero, so that a
+miss never looks within its tolerance: 0.0100000001 is `+0.0100001`. If its rounded size is from
+0.0001 to 999999, it's a plain decimal, and otherwise it's written like `+6e-14` or `-9.999e-5`.
+
+A trace with points out of tolerance gets the drift of the point that its line names. There's none
+for text, a field marked `text`, a missing or unexpected field, traces of different lengths or a
+malformed reply. **Nor is there one if either value is `<hidden>`,** which the drift would give
+away, or if the drift itself has a passphrase in it.
+
 ## The instruments
 **`--fakes LOG`** uses built-in fakes. LOG is written like a recording, and says what they answer. A
 fake gives a command's logged replies in turn, and then repeats the last. If it has an `UNLOCK`
@@ -143,10 +189,11 @@ with one space after each, such as `3 psu volts=5.002`. Turn the controller's ec
 ## Passphrases
 The report never shows a command, and an error never quotes a file. In the reply to an unlock, every
 value but `ok` and `denied` is shown as `<hidden>`. So is any other value that has a passphrase from
-the recording or the fakes' log in it, or eight bytes in a row of one, whatever its case and whatever
-stands between its words. Each gap may come back empty, or as anything but letters and digits. So
-`red fox 42` is also found in `RedFox_42`, `red%20fox%2042` and `arg1=red arg2=fox arg3=42`. The
-letters `i`, `ı`, `I` and `İ` count as one. Hidden values are still compared.
+the recording or the fakes' log in it, or eight bytes in a row of one, whatever its case and
+whatever stands between its words. Each gap may come back empty, or as anything but letters and
+digits. So `red fox 42` is also found in `RedFox_42`, `red%20fox%2042` and
+`arg1=red arg2=fox arg3=42`. The letters `i`, `ı`, `I` and `İ` count as one. Hidden values are still
+compared.
 
 A passphrase that runs on through several values is hidden wherever the breaks fall, with or without
 quotes, as in `line1="UNLOCK open se" line2=same`. All of that reply's values are then hidden. So
@@ -189,75 +236,76 @@ either the expected side or the seen side.
 - Each step takes about 2 KB of memory.
 - Thousands of passphrases of different lengths make a report on long traces slow.
 
-## What's proved, and what's tested
-The proofs hold for any files and whatever the bus answers, with or without `--drift`. They don't
-rule out a crash or a hang. Three things are only tested throughout:
-- That valid files and replies are accepted, and wrong ones refused. The proofs about reading cover
-  those that are accepted.
-- The text of the report and of the errors. The proofs cover what's found and what may be quoted,
-  but not that each line says the right thing or ends up in the printed report. For that, reports
-  are compared with a model of the whole program.
-- That the time keeps pace with the input.
+## What's proved, and what's only tested
+A proof holds for any files and whatever the bus answers, with or without `--drift`, though it
+doesn't rule out a crash or a hang. A test covers just the cases that it tries. `stet prove` checks
+the proofs, and `stet test --scripts` runs the tests.
 
-**Passphrases.** Proved: no single name, value, drift or reply that the report quotes has a whole
-passphrase in it, spelled as in the recording or the fakes' log, whatever the case of its ASCII
-letters. Nothing but the report and the usage goes to standard output. An ordinary command, sent or
-read from either file, has the name `UNLOCK` only in the ways that "The recording" allows, which
-leave no room for a passphrase after it.
-- **Hiding a passphrase in any other form is only tested:** a part of one, an escaped one, one with
-  other punctuation or other letters' cases, and one that runs across fields, a trace's points or
-  the report's lines. So is hiding the reply to an unlock, and that no command is shown.
-- The proof relies on `quote` in src/pages.stet being the only way for outside text to enter the
-  report.
-- The compiler checks that only src/passphrases.stet can read a passphrase once it's parsed, and
-  that no error quotes a file or a reply. An error can only quote your options, or the reason that
-  the bus couldn't be reached.
+### What's proved
+**No whole passphrase is quoted as it was written.** No single name, value, drift or reply that the
+report quotes has a passphrase from the recording or the fakes' log in it, whatever the case of its
+ASCII letters. This relies on `quote` in src/pages.stet being the only way for outside text to enter
+the report. Nothing but the report and the usage goes to standard output. An ordinary command has
+the name `UNLOCK` only in the ways that "The recording" allows, which leave no room for a
+passphrase.
 
-**Sending.** Proved: the steps are the recording's lines, in order, with each command and passphrase
-byte for byte. They go to the address that you gave, or to fakes made from the log that you gave.
-Each is sent at most once, and only after every earlier step has had its reply. The replay stops
-early only if a step got no reply, or at a command for a locked instrument. Over TCP, a step is
-written as one line. Its reply is the next line that's read, and has to have that step's number and
-instrument. An exact echo of the request is never taken for the reply, unless the command itself
-reads as fields, as `volts=5` does.
-- Only tested: how the built-in fakes answer, the timeout, and that a good reply over TCP is never
-  called lost.
+The compiler also checks that no error quotes a file or a reply, and that once a passphrase is
+parsed, only src/passphrases.stet and its part src/detector.stet can open it. The detector hands
+the text to the searches in src/search, and keeps them sealed.
 
-**Unlocking.** Proved: an instrument that the recording unlocks is sent a command only if its latest
-unlock was answered with `status=ok`.
-- Only tested: that a recording with a command before its unlock is refused before anything is sent.
+**The steps are sent as recorded, one at a time.** They go in order, byte for byte, to the address
+that you gave or to fakes made from the log that you gave. Each is sent at most once, and only after
+every earlier step has had its reply. The replay stops early only if a step got no reply, or at a
+command for a locked instrument.
 
-**Matching.** Proved: each field is judged by its one most specific line in the tolerance file,
-whatever the order of the file. For a field that isn't ignored, these are proved too:
-- Two numbers match if they're within the line's tolerance, edge included, and not otherwise. With
-  no line, they have to be equal.
+Over TCP, a step is written as one line. Its reply is the next line that's read, and has to have
+that step's number and instrument. An exact echo of the request is never taken for the reply, unless
+the command itself reads as fields, as `volts=5` does.
+
+**An instrument is unlocked first.** If the recording unlocks an instrument, it's sent a command
+only if its latest unlock was answered with `status=ok`.
+
+**Each field is judged by its most specific line** in the tolerance file, whatever the order of the
+file. Unless that line is `ignore`, the field matches just as follows:
+- Two numbers match if they're within the tolerance, edge included. With no line, they have to be
+  equal.
 - Under a numeric line, two traces match if they have as many points and each is within the
-  tolerance, and not otherwise. A value in quotes is never a trace.
-- Other text matches only the same text, and a missing or unexpected field is a mismatch.
-- A field that's marked `text` is compared as text, so two unquoted values match only if they're
-  written the same.
+  tolerance. A value in quotes is never a trace.
+- Other text, and any field that's marked `text`, matches only the same text.
+- A missing or unexpected field never matches.
 
-Reading a reply is proved to leave out nothing but blanks, and to give each number the value that
-was written. Any decimal of up to 5,000 characters, with its last digit's place from 1e-9999 to
-1e9999, is read as a number unless it's in quotes or marked `text`.
-- Only tested: where a reply is divided into fields, and which text a value in quotes stands for.
+Reading a reply leaves out nothing but blanks, and gives each number the value that was written. Any
+decimal of up to 5,000 characters, with its last digit's place from 1e-9999 to 1e9999, is read as a
+number unless it's in quotes or marked `text`.
 
-**Ignoring.** Proved: `ignore` accepts just what "Ignored fields" says, and so never a missing
-field, a malformed reply or a changed `status` for an unlock. The count of ignored differences is
-the number of fields that it accepted, and that would have been mismatches with no line.
+**`ignore` accepts just what "Ignored fields" says,** and so never a missing field, a malformed
+reply or a changed `status` for an unlock. The count of ignored differences is the number of fields
+that it accepted, and that would have been mismatches with no line.
 
-**Drift.** Proved: a drift is the exact difference between two numbers that the report has just
-shown, rounded away from zero to six significant digits. So a miss never looks smaller than it is.
-Without `--drift`, none is written.
-- Only tested: that it's the line's seen number minus its recorded one, and so that its sign is the
-  right way round. So are which lines get a drift, the form it's written in, and that the option
-  leaves the rest of the report alone.
+**A drift never makes a miss look smaller.** It's the exact difference between two numbers that the
+report has just shown, rounded away from zero to six significant digits. Without `--drift`, none is
+written.
 
-**The verdict.** Proved: the replies that are judged are just those that came. Each step that
-differs is found once, in order, with the reply that was seen and each mismatched field once. Every
-mismatch, and any stop, is passed on to be reported, and the last line is given the right counts of
-steps, mismatches and ignored differences. Its count of repeated replies is the one that the fakes
-gave after the replay, or 0 with `--bus`. A replay exits with 0 only if every step was answered and
-matched and the report was written. It exits with 1 or 3 only as the table above says, and with 2
-only if nothing was sent.
-- Only tested: that the fakes count every reply that they repeat, and no other.
+**The verdict follows from the replies that came.** Each step that differs is found once, in order,
+with each of its mismatched fields once. Every mismatch, and any stop, is passed on to be reported.
+The last line is given the right counts of steps, mismatches and ignored differences, and the fakes'
+own count of repeated replies, or 0 with `--bus`. A replay exits with 0 only if every step was
+answered and matched and the report was written. It exits with 1 or 3 only as the table of exit
+codes says, and with 2 only if nothing was sent.
+
+### What's only tested
+- **Hiding a passphrase in any other form is only tested.** That covers a part of one, an escaped
+  one, one with other punctuation or other letters' cases, and one that runs across fields, a
+  trace's points or the report's lines. It's also only tested that the reply to an unlock is hidden,
+  that no command is shown, and that harmless values are shown.
+- The proofs cover what's found and what may be quoted, but not the wording of the report or the
+  errors, nor that each line ends up in the printed report. Tests compare whole reports with a model
+  of the program.
+- The proofs about reading cover the files and replies that are accepted. Tests check that valid
+  ones are accepted and wrong ones refused, including a recording with a command before its unlock.
+  They also check where a reply is divided into fields, and which text a value in quotes stands for.
+- Tests check how the built-in fakes answer, and that they count every reply that they repeat and no
+  other. They also check the timeout, and that a good reply over TCP isn't called lost.
+- Tests check that a drift is the seen number minus the recorded one and not the other way round,
+  which lines get one, how it's written, and that `--drift` leaves the rest of the report alone.
+- Scripts check that the time keeps pace with large inputs, apart from the slow case under "Limits".
